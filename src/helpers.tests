@@ -1,0 +1,12 @@
+import ./genes { Gene, Genome, Strand, gene_count }
+
+pub fn strand(fancy: [Gene]) -> Strand {
+  var made: Strand = [0; gene_count]
+  for gene in fancy { made[Int(gene)] = 1 }
+  made
+}
+
+// Makes a genome from the fancy genes on each of its strands.
+pub fn genome(from_sire: [Gene], from_dam: [Gene]) -> Genome {
+  Genome { from_sire: strand(from_sire), from_dam: strand(from_dam) }
+}
