@@ -105,3 +105,11 @@ pub fn Genome.looks(self) -> Looks {
 
   Looks { by_gene }
 }
+
+// In ordinary stock, which is every bird that wasn't bred in the loft, a feather and its flaw are
+// always on the same strand.
+pub spec fn is_ordinary(genome: Genome) -> Bool {
+  every gene: Gene {
+    if neighbor(gene) is some(beside) { genome.at(gene) == genome.at(beside) }
+  }
+}

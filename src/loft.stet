@@ -1,0 +1,132 @@
+// The birds themselves: their perches, their pairs and their chicks. Their genomes are private to
+// this module, so the rest of the game has only the records to go on.
+import random { Rng }
+import ./genes { Genome, conceive, is_ordinary }
+import ./records { Id, Parents, Record, Sex, explains, keeps_ancestry }
+
+pub const perch_count = 12
+pub const max_brood = 6
+
+pub type Brood = Int where 1 <= it <= max_brood
+pub data Pair { parents: Parents, chicks: Brood }
+
+pub type Refusal =
+  | sold(Id)
+  | same_sex(Sex)
+  | paired(Id)
+  | not_paired(Id)
+  | overbooked  // The pairs and their chicks wouldn't fit, even with every other bird sold.
+  | no_room(missing: Int)
+
+pub type Loft {
+  genomes: List<Genome> = [],
+  pub readonly records: List<Record> = [],
+  pub readonly perches: List<Id> = [],
+  pub readonly pairs: List<Pair> = [],
+}
+  // The records are true, and each chick has one copy of each gene from each recorded parent.
+  claim explains(@genomes, @records)
+  claim @perches.size <= perch_count
+  claim every id in @perches { id < @records.size }
+  claim every pair in @pairs {
+    @perches.has(pair.parents.sire) and @perches.has(pair.parents.dam)
+  }
+  claim every method { keeps_ancestry(old @records, @records) }
+  claim every method except [sell] {
+    every id in old @perches { @perches.has(id) }
+  }
+
+pub fn Loft.new() -> Loft { Loft {} }
+
+pub fn Loft.expected_chicks(self) -> Int { @pairs.sum(pair => pair.chicks) }
+
+// How many birds have to be sold before the chicks can hatch.
+pub fn Loft.missing_perches(self) -> Int {
+  max(@perches.size + @expected_chicks() - perch_count, 0)
+}
+
+pub fn Loft.is_paired(self, id: Id) -> Bool { @pairs.any(pair => pair.has(id)) }
+
+pub fn Pair.has(self, id: Id) -> Bool { @parents.sire == id or @parents.dam == id }
+
+// Gives a perch to a bird of ordinary stock.
+pub fn Loft.admit(edit self, genome: Genome, sex: Sex, year: Int) -> Id {
+  proved require is_ordinary(genome)
+
+  claim fails == (old @perches.size == perch_count)
+  claim if fails { self == old self }
+
+  if @perches.size == perch_count { fail Refusal.no_room(1) }
+  id = @records.size
+  @genomes.push(genome)
+  @records.push(Record { sex, year, parents: none, looks: genome.looks() })
+  @perches.push(id)
+  id
+}
+
+// The two birds may be given in either order.
+pub fn Loft.pair(edit self, one: Id, other: Id, chicks: Brood) -> Pair {
+  claim if fails { self == old self }
+  claim if succeeds {
+    @records[result.parents.sire].sex == :cock and @records[result.parents.dam].sex == :hen
+  }
+
+  @check_free(one)
+  @check_free(other)
+  sex = @records[one].sex
+  if @records[other].sex == sex { fail Refusal.same_sex(sex) }
+  if 2 * (@pairs.size + 1) + @expected_chicks() + chicks > perch_count { fail Refusal.overbooked }
+
+  (sire, dam) = if sex is :cock { (one, other) } else { (other, one) }
+  pair = Pair { parents: Parents { sire, dam }, chicks }
+  @pairs.push(pair)
+  pair
+}
+
+pub fn Loft.unpair(edit self, id: Id) -> Pair {
+  claim if fails { self == old self }
+
+  at = @pairs.find_where(pair => pair.has(id)) else fail Refusal.not_paired(id)
+  @pairs.remove(at)
+}
+
+// A sold bird gives up its perch, and nothing else.
+pub fn Loft.sell(edit self, id: Id) {
+  claim @records == old @records
+  claim succeeds == (old @perches.has(id) and not old @is_paired(id))
+  claim if succeeds { @perches == (old @perches).filter(perched => perched != id) }
+  claim if fails { self == old self }
+
+  @check_free(id)
+  @perches.retain(perched => perched != id)
+}
+
+// Hatches every pair's chicks, and then parts the pairs. The chicks' records come last.
+pub fn Loft.hatch(edit self, year: Int, edit rng: Rng) {
+  claim fails == (old @perches.size + old @expected_chicks() > perch_count)
+  claim if succeeds { @perches.size == old @perches.size + old @expected_chicks() }
+  claim if fails { self == old self }
+
+  missing = @missing_perches()
+  if missing > 0 { fail Refusal.no_room(missing) }
+
+  for pair in replace(edit @pairs, []) {
+    for _ in 0..pair.chicks { @hatch_chick(pair.parents, year, edit rng) }
+  }
+}
+
+fn Loft.hatch_chick(edit self, parents: Parents, year: Int, edit rng: Rng) {
+  proved require @perches.size < perch_count
+  proved require parents.sire < @records.size, parents.dam < @records.size
+
+  genome = conceive(@genomes[parents.sire], @genomes[parents.dam], edit rng)
+  sex: Sex = if rng.below(2) == 0 { :cock } else { :hen }
+  @perches.push(@records.size)
+  @genomes.push(genome)
+  @records.push(Record { sex, year, parents, looks: genome.looks() })
+}
+
+fn Loft.check_free(self, id: Id) {
+  if not @perches.has(id) { fail Refusal.sold(id) }
+  if @is_paired(id) { fail Refusal.paired(id) }
+}

@@ -1,0 +1,76 @@
+import random
+import ./helpers { genome }
+
+// The even ids are pure red cocks, and the odd ids are plain hens.
+fn loft_of(birds: Int) -> Loft {
+  var loft = Loft.new()
+  for id in 0..birds {
+    _ = if id % 2 == 0 {
+      loft.admit(genome([:red], [:red]), :cock, 1)
+    } else {
+      loft.admit(genome([], []), :hen, 1)
+    }
+  }
+
+  loft
+}
+
+test "a pair's chicks take perches, and are recorded as theirs" {
+  var loft = loft_of(4), rng = random.new(1)
+  _ = loft.pair(1, 0, 3)
+  _ = loft.pair(2, 3, 1)
+  loft.hatch(2, edit rng)
+
+  expect loft.perches == [0, 1, 2, 3, 4, 5, 6, 7] and loft.pairs.is_empty()
+  for id in 4..8 {
+    (sire, dam) = if id < 7 { (0, 1) } else { (2, 3) }
+    expect loft.records[id].parents == Parents { sire, dam } and loft.records[id].year == 2
+    expect loft.genomes[id] == genome([:red], [])
+  }
+}
+
+test "chicks hatch only once enough birds are sold" {
+  var loft = loft_of(12), rng = random.new(1)
+  expect loft.admit(genome([], []), :hen, 1) fails :no_room(1)
+  _ = loft.pair(0, 1, 2)
+  expect loft.hatch(1, edit rng) fails :no_room(2)
+  loft.sell(5)
+  expect loft.hatch(1, edit rng) fails :no_room(1)
+  loft.sell(6)
+  loft.hatch(1, edit rng)
+  expect loft.perches == [0, 1, 2, 3, 4, 7, 8, 9, 10, 11, 12, 13]
+}
+
+test "a pair is one cock and one hen, both free and both in the loft" {
+  var loft = loft_of(6)
+  loft.sell(5)
+  _ = loft.pair(0, 1, 2)
+
+  expect loft.pair(2, 4, 2) fails :same_sex(:cock)
+  expect loft.pair(3, 3, 2) fails :same_sex(:hen)
+  expect loft.pair(2, 1, 2) fails :paired(1)
+  expect loft.pair(2, 5, 2) fails :sold(5)
+  expect loft.sell(0) fails :paired(0)
+  expect loft.sell(5) fails :sold(5)
+  expect loft.unpair(2) fails :not_paired(2)
+
+  _ = loft.unpair(1)
+  loft.sell(0)
+}
+
+test "pairs are refused if no selling could make room for their chicks" {
+  var loft = loft_of(4)
+  _ = loft.pair(0, 1, 6)
+  expect loft.pair(2, 3, 3) fails :overbooked
+  _ = loft.pair(2, 3, 2)
+}
+
+test "sold parents stay in the records" {
+  var loft = loft_of(2), rng = random.new(1)
+  _ = loft.pair(0, 1, 1)
+  loft.hatch(1, edit rng)
+  before = loft.records
+  loft.sell(0)
+  loft.sell(1)
+  expect loft.perches == [2] and loft.records == before
+}

@@ -1,0 +1,42 @@
+// What the player has observed of each bird. Nothing here holds a hidden gene.
+import ./genes { Gene, Genome, Looks, inherits, is_ordinary, look }
+
+// A bird's position in the list of records. Records are never removed, so it's good for ever.
+pub type Id = Size
+pub type Sex = cock | hen
+pub data Parents { sire: Id, dam: Id }
+
+pub data Record {
+  sex: Sex,
+  year: Int,          // when it hatched, or came to the loft
+  parents: Parents?,  // none for ordinary stock
+  looks: Looks,
+}
+
+// Whether birds with these genomes could have left these records.
+pub spec fn explains(genomes: [Genome], records: [Record]) -> Bool {
+  genomes.size == records.size and every id in 0..records.size {
+    agrees_with(genomes[id], records[id]) and match records[id].parents {
+      some(parents) => parents.sire < id
+        and parents.dam < id
+        and inherits(genomes[id], genomes[parents.sire], genomes[parents.dam])
+      none => is_ordinary(genomes[id])
+    }
+  }
+}
+
+pub spec fn agrees_with(genome: Genome, record: Record) -> Bool {
+  every gene: Gene {
+    record.looks.at(gene) == look(gene.dominance, genome.at(gene).copies())
+  }
+}
+
+// Whether every bird of the earlier records is still in the later ones, with the same parents.
+pub spec fn keeps_ancestry(earlier: [Record], later: [Record]) -> Bool {
+  earlier.size <= later.size and every id in 0..earlier.size {
+    later[id].parents == earlier[id].parents
+      and later[id].sex == earlier[id].sex
+      and later[id].year == earlier[id].year
+      and later[id].looks == earlier[id].looks
+  }
+}
