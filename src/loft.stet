@@ -1,8 +1,9 @@
 // The birds themselves: their perches, their pairs and their chicks. Their genomes are private to
 // this module, so the rest of the game has only the records to go on.
 import random { Rng }
-import ./genes { Genome, conceive, is_ordinary }
+import ./genes { Gene, Genome, conceive, is_ordinary }
 import ./records { Id, Parents, Record, Sex, explains, keeps_ancestry }
+import ./studbook
 
 pub const perch_count = 12
 pub const max_brood = 6
@@ -35,6 +36,15 @@ pub type Loft {
   claim every method except [sell] {
     every id in old @perches { @perches.has(id) }
   }
+
+// Whatever the studbook says of a bird, perched or sold, is true of its hidden genes.
+pub proof fn studbook_is_true(loft: Loft, id: Id, gene: Gene) {
+  require id < loft.records.size
+
+  claim if studbook.deduce(loft.records, id, gene) returns finding {
+    studbook.is_true_of(finding, loft.genomes[id].at(gene))
+  }
+}
 
 pub fn Loft.new() -> Loft { Loft {} }
 
