@@ -113,3 +113,34 @@ pub spec fn is_ordinary(genome: Genome) -> Bool {
     if neighbor(gene) is some(beside) { genome.at(gene) == genome.at(beside) }
   }
 }
+
+// Makes birds of ordinary stock. Each fancy gene is dealt to a third of their strands, like a card,
+// so that no loft starts without one.
+pub fn deal_ordinary(count: Size, edit rng: Rng) -> List<Genome> {
+  claim result.size == count
+  claim every genome in result { is_ordinary(genome) }
+
+  var strands = List<Strand>.filled(2 * count, [0; gene_count])
+  for gene in Gene.all {
+    if gene.kind is :flaw { continue }
+    rng.shuffle(edit strands)
+    for at in 0..strands.size.ceil_div(3) { strands[at][Int(gene)] = 1 }
+  }
+
+  rng.shuffle(edit strands)
+  List.filled_by(count, at => Genome {
+    from_sire: with_flaws(strands[2 * at]),
+    from_dam: with_flaws(strands[2 * at + 1]),
+  })
+}
+
+fn with_flaws(strand: Strand) -> Strand {
+  var flawed = strand
+  for gene in Gene.all {
+    if gene.kind is :feather and neighbor(gene) is some(flaw) {
+      flawed[Int(flaw)] = strand[Int(gene)]
+    }
+  }
+
+  flawed
+}

@@ -58,3 +58,9 @@ test "one copy shows only if the gene is dominant or partial" {
   expect genome(Gene.all, Gene.all).looks().by_gene.all(seen => seen == :full)
   expect genome([], []).looks().by_gene.all(seen => seen == :plain)
 }
+
+test "six ordinary birds have four copies of every fancy gene between them" (seed: u32) {
+  var rng = random.new(seed)
+  birds = deal_ordinary(6, edit rng)
+  for gene in Gene.all { expect birds.sum(bird => bird.at(gene).copies()) == 4 }
+}

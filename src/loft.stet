@@ -1,7 +1,7 @@
 // The birds themselves: their perches, their pairs and their chicks. Their genomes are private to
 // this module, so the rest of the game has only the records to go on.
 import random { Rng }
-import ./genes { Gene, Genome, conceive, is_ordinary }
+import ./genes { Gene, Genome, Looks, conceive, deal_ordinary, is_ordinary }
 import ./records { Id, Parents, Record, Sex, explains, keeps_ancestry }
 import ./studbook
 
@@ -18,6 +18,21 @@ pub type Refusal =
   | not_paired(Id)
   | overbooked  // The pairs and their chicks wouldn't fit, even with every other bird sold.
   | no_room(missing: Int)
+
+// A bird of ordinary stock that isn't in the loft yet.
+pub type Newcomer { genome: Genome, pub readonly sex: Sex }
+  claim is_ordinary(@genome)
+
+pub fn Newcomer.looks(self) -> Looks { @genome.looks() }
+
+// Cocks and hens come in turn.
+pub fn newcomers(count: Size, edit rng: Rng) -> List<Newcomer> {
+  genomes = deal_ordinary(count, edit rng)
+  List.filled_by(count, at => Newcomer {
+    genome: genomes[at],
+    sex: if at % 2 == 0 { :cock } else { :hen },
+  })
+}
 
 pub type Loft {
   genomes: List<Genome> = [],
@@ -59,17 +74,14 @@ pub fn Loft.is_paired(self, id: Id) -> Bool { @pairs.any(pair => pair.has(id)) }
 
 pub fn Pair.has(self, id: Id) -> Bool { @parents.sire == id or @parents.dam == id }
 
-// Gives a perch to a bird of ordinary stock.
-pub fn Loft.admit(edit self, genome: Genome, sex: Sex, year: Int) -> Id {
-  proved require is_ordinary(genome)
-
+pub fn Loft.admit(edit self, bird: Newcomer, year: Int) -> Id {
   claim fails == (old @perches.size == perch_count)
   claim if fails { self == old self }
 
   if @perches.size == perch_count { fail Refusal.no_room(1) }
   id = @records.size
-  @genomes.push(genome)
-  @records.push(Record { sex, year, parents: none, looks: genome.looks() })
+  @genomes.push(bird.genome)
+  @records.push(Record { sex: bird.sex, year, parents: none, looks: bird.looks() })
   @perches.push(id)
   id
 }

@@ -1,15 +1,13 @@
 import random
 import ./helpers { genome }
 
-// The even ids are pure red cocks, and the odd ids are plain hens.
+fn red_cock() -> Newcomer { Newcomer { genome: genome([:red], [:red]), sex: :cock } }
+fn plain_hen() -> Newcomer { Newcomer { genome: genome([], []), sex: :hen } }
+
 fn loft_of(birds: Int) -> Loft {
   var loft = Loft.new()
   for id in 0..birds {
-    _ = if id % 2 == 0 {
-      loft.admit(genome([:red], [:red]), :cock, 1)
-    } else {
-      loft.admit(genome([], []), :hen, 1)
-    }
+    _ = loft.admit(if id % 2 == 0 { red_cock() } else { plain_hen() }, 1)
   }
 
   loft
@@ -31,7 +29,7 @@ test "a pair's chicks take perches, and are recorded as theirs" {
 
 test "chicks hatch only once enough birds are sold" {
   var loft = loft_of(12), rng = random.new(1)
-  expect loft.admit(genome([], []), :hen, 1) fails :no_room(1)
+  expect loft.admit(plain_hen(), 1) fails :no_room(1)
   _ = loft.pair(0, 1, 2)
   expect loft.hatch(1, edit rng) fails :no_room(2)
   loft.sell(5)

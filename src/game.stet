@@ -1,0 +1,99 @@
+// The breeder's year and purse. Spring ends when the chicks hatch, and autumn with the show.
+import random { Rng }
+import ./genes { Looks }
+import ./loft { Brood, Loft, Pair, newcomers, perch_count }
+import ./records { Id, keeps_ancestry }
+import ./show { Award, Score, Showing }
+
+const starting_birds = 6
+const starting_coins = 12
+
+// This comes every spring, so that a breeder with no birds and no coins can start again.
+pub const pocket_money = 4
+
+pub type Season = spring | autumn
+pub type Refusal = wait_for(Season)
+pub data Championship { bird: Id, year: Int }
+
+pub type Game {
+  rng: Rng,
+  pub readonly loft: Loft,
+  pub readonly year: Int = 1,
+  pub readonly season: Season = :spring,
+  pub readonly coins: Int = starting_coins,
+  pub readonly first_champion: Championship? = none,
+}
+  claim @year >= 1, @coins >= 0
+  claim every method { keeps_ancestry(old @loft.records, @loft.records) }
+  claim every method except [sell] {
+    every id in old @loft.perches { @loft.perches.has(id) }
+  }
+
+pub fn Game.new(seed: Int) -> Game {
+  var rng = random.new(seed), loft = Loft.new()
+  for bird in newcomers(starting_birds, edit rng) {
+    _ = loft.admit(bird, 1) catch _ { panic("the first birds fit on {perch_count} perches") }
+  }
+
+  Game { rng, loft }
+}
+
+pub fn Game.pair(edit self, one: Id, other: Id, chicks: Brood) -> Pair {
+  @check_season(:spring)
+  @loft.pair(one, other, chicks)
+}
+
+pub fn Game.unpair(edit self, id: Id) -> Pair { @loft.unpair(id) }
+
+// A buyer, like the judge, goes by looks.
+pub fn sale_price(looks: Looks) -> Int { 1 + show.score(looks) / 25 }
+
+// Returns the price.
+pub fn Game.sell(edit self, id: Id) -> Int {
+  @loft.sell(id)
+  price = sale_price(@loft.records[id].looks)
+  @coins += price
+  price
+}
+
+// Returns the chicks.
+pub fn Game.hatch(edit self) -> List<Id> {
+  @check_season(:spring)
+  first = @loft.records.size
+  @loft.hatch(@year, edit @rng)
+  @season = :autumn
+  @loft.perches.filter(id => id >= first)
+}
+
+pub data Entry { bird: Id, score: Score, award: Award }
+pub data Results { year: Int, entry: Entry?, rivals: List<Showing> }
+
+// Enters the best-looking bird, or the youngest of several, and then starts the next year.
+pub fn Game.hold_show(edit self) -> Results {
+  claim if succeeds and result.entry is some(entry) {
+    @loft.perches.has(entry.bird)
+      and entry.score == show.score(@loft.records[entry.bird].looks)
+      and (entry.award == :champion) == (entry.score >= show.champion_score)
+  }
+
+  @check_season(:autumn)
+  var results = Results { year: @year, entry: none, rivals: show.rival_showings(@year, edit @rng) }
+  if @loft.perches.max_by(id => (show.score(@loft.records[id].looks), id)) is some(bird) {
+    score = show.score(@loft.records[bird].looks)
+    award = show.award(score, results.rivals)
+    results.entry = Entry { bird, score, award }
+    @coins += award.prize
+    if award is :champion and @first_champion is none {
+      @first_champion = Championship { bird, year: @year }
+    }
+  }
+
+  @year += 1
+  @season = :spring
+  @coins += pocket_money
+  results
+}
+
+fn Game.check_season(self, season: Season) {
+  if @season != season { fail Refusal.wait_for(season) }
+}
