@@ -1,0 +1,66 @@
+// Turns a line that the player typed into a command.
+import ./loft { Brood }
+import ./names
+import ./records { Id, Record }
+
+pub const usual_brood = 4
+
+pub table Verb | usage: Str                | purpose: Str {
+  loft         | "loft"                    | "list your birds, and what each might carry"
+  pair         | "pair NAME NAME [CHICKS]" | "pair a cock and a hen, for 1 to 6 chicks (usually 4)"
+  unpair       | "unpair NAME"             | "change your mind about a pair"
+  sell         | "sell NAME..."            | "sell birds, to make room for the chicks"
+  hatch        | "hatch"                   | "end the spring, and meet the chicks"
+  show         | "show"                    | "end the autumn, with your best bird at the show"
+  help         | "help"                    | "print this list"
+  quit         | "quit"                    | "leave the game, which isn't saved"
+}
+
+pub type Command =
+  | loft
+  | pair(one: Id, other: Id, chicks: Brood)
+  | unpair(Id)
+  | sell(List<Id>)
+  | hatch
+  | show
+  | help
+  | quit
+
+pub type Mistake = unknown_verb(Text) | usage(Verb) | unknown_bird(Text) | bad_brood
+
+// Returns none for a blank line.
+pub fn parse(line: Str, records: [Record]) -> Command? {
+  words = line.split_in(separators).filter(word => not word.is_empty())
+  first = try words.first()
+  verb = Verb.from_name(first.lower_ascii()) else fail Mistake.unknown_verb(first)
+  match (verb, words[1..]) {
+    (:loft, []) => :loft
+    (:pair, [one, other]) => :pair(bird(one, records), bird(other, records), usual_brood)
+    (:pair, [one, other, chicks]) => :pair(bird(one, records), bird(other, records), brood(chicks))
+    (:unpair, [name]) => :unpair(bird(name, records))
+    (:sell, [_, ..]) => :sell(birds(words[1..], records))
+    (:hatch, []) => :hatch
+    (:show, []) => :show
+    (:help, _) => :help
+    (:quit, []) => :quit
+    else => fail Mistake.usage(verb)
+  }
+}
+
+const separators = ascii_set(" \t,")
+
+fn bird(name: Str, records: [Record]) -> Id {
+  names.find(records, name) else fail Mistake.unknown_bird(name)
+}
+
+// A bird that's named twice counts once.
+fn birds(typed: [Str], records: [Record]) -> List<Id> {
+  var ids = List<Id>()
+  for name in typed { ids.push_unique(bird(name, records)) }
+  ids
+}
+
+fn brood(word: Str) -> Brood {
+  number = word.to_int() else fail Mistake.bad_brood
+  Brood.of(number) else fail Mistake.bad_brood
+}
