@@ -1,0 +1,80 @@
+// The chart of birds and genes, which sets what each bird shows beside what the studbook deduces.
+import ./genes { Gene, Genome, look }
+import ./names
+import ./records { Id, Record, explains }
+import ./show
+import ./studbook
+
+table Cell | text: Str {
+  shows    | "SHOWS"
+  half     | "HALF"
+  must     | "must"
+  might    | "?"
+  cannot   | "-"
+}
+
+pub const legend = "SHOWS or HALF: visible   must: hidden carrier   ?: might carry   -: can't"
+
+fn cell(records: [Record], id: Id, gene: Gene) -> Cell {
+  require id < records.size
+
+  claim every truth: List<Genome> {
+    if explains(truth, records) {
+      spec copies = truth[id].at(gene).copies()
+      match result {
+        :shows => look(gene.dominance, copies) == :full
+        :half | :must => copies == 1
+        :might => true
+        :cannot => copies == 0
+      }
+    }
+  }
+
+  match records[id].looks.at(gene) {
+    :full => :shows
+    :half => :half
+    :plain => {
+      copies = studbook.deduce(records, id, gene).copies
+      if copies.least > 0 { :must } else if copies.most > 0 { :might } else { :cannot }
+    }
+  }
+}
+
+pub fn draw(records: [Record], birds: [Id]) -> Text {
+  var rows: List<List<Text>> = [row(["Name", "Sex", "Pts"], gene => gene.name)]
+  for id in birds {
+    record = records[id]
+    score = "{show.score(record.looks)}".pad_start(3)
+    rows.push(
+      row([names.name(records, id), record.sex.name, score], gene => cell(records, id, gene).text)
+    )
+  }
+
+  line_up(rows)
+}
+
+// A bar goes before each chromosome.
+fn row(start: [Text], text_for: fn(Gene) -> Text) -> List<Text> {
+  var cells = copy start
+  for gene in Gene.all {
+    if gene.gap is none { cells.push("|") }
+    cells.push(text_for(gene))
+  }
+
+  cells
+}
+
+// Columns are one space apart, which keeps the chart within 80 characters.
+fn line_up(rows: [List<Text>]) -> Text {
+  var widths = List.filled(rows[0].size, 0)
+  for cells in rows {
+    for at, text in cells { widths[at] = max(widths[at], text.size) }
+  }
+
+  rows
+    .map(cells => {
+      line = List.filled_by(cells.size, at => cells[at].pad_end(widths[at])).join(" ")
+      "{line.trim_end()}"
+    })
+    .join("\n")
+}

@@ -1,0 +1,119 @@
+// What the game says. It can read the records, but no bird's genome.
+import printf
+import ./chart
+import ./commands { Mistake, Verb }
+import ./game { Game, Results, Season }
+import ./loft { Pair, max_brood, perch_count }
+import ./names
+import ./records { Id, Parents, Record }
+
+pub fn coins(count: Int) -> Text { count.with_noun("coin", "coins") }
+
+pub fn help() -> Text {
+  Verb.all.map(verb => "  {verb.usage.pad_end(24)}{verb.purpose}").join("\n")
+}
+
+// Follows every reply, in place of a prompt.
+pub fn status(game: Game) -> Text {
+  missing = game.loft.missing_perches()
+  next = if game.season is :autumn {
+    "show"
+  } else if game.loft.pairs.is_empty() {
+    "pair"
+  } else if missing > 0 {
+    "sell {missing}"
+  } else {
+    "hatch {game.loft.expected_chicks()}"
+  }
+
+  "[year {game.year}, {game.season.name} | {game.loft.perches.size} of {perch_count} perches"
+    + " | {coins(game.coins)} | next: {next}]"
+}
+
+pub fn perches(game: Game) -> Text {
+  records = game.loft.records
+  if game.loft.perches.is_empty() { return "The loft is empty." }
+  var lines: List<Text> = [chart.draw(records, game.loft.perches), chart.legend]
+  for pair in game.loft.pairs { lines.push(paired(records, pair)) }
+  lines.join("\n")
+}
+
+pub fn couple(records: [Record], parents: Parents) -> Text {
+  "{names.name(records, parents.sire)} and {names.name(records, parents.dam)}"
+}
+
+pub fn paired(records: [Record], pair: Pair) -> Text {
+  "{couple(records, pair.parents)} are paired, for {Int(pair.chicks).with_noun("chick", "chicks")}."
+}
+
+pub fn hatched(records: [Record], chicks: [Id]) -> Text {
+  if chicks.is_empty() { return "No birds were paired, so the summer passes quietly." }
+  var lines: List<Text> = ["The eggs hatch, and by summer's end the chicks are in full feather."]
+  for nest in chicks.chunks_by(id => records[id].parents) {
+    parents = records[nest[0]].parents else panic("a chick has parents")
+    brood = nest.map(id => names.name(records, id)).join(", ")
+    lines.push("  {couple(records, parents)} raised {brood}.")
+  }
+
+  lines.push("\n" + chart.draw(records, chicks))
+  lines.join("\n")
+}
+
+pub fn results(game: Game, results: Results) -> Text {
+  var standings = results.rivals.map(showing => (showing.score, "{showing.rival.title}'s bird"))
+  var verdict = "You had no bird to enter."
+  if results.entry is some(entry) {
+    name = names.name(game.loft.records, entry.bird)
+    standings.insert(0, (entry.score, "your {name}"))
+    verdict = match entry.award {
+      :champion => "{name} is SHOW CHAMPION, and wins {coins(entry.award.prize)}!"
+      :first | :second | :third =>
+        "{name} comes {entry.award.name}, and wins {coins(entry.award.prize)}."
+      :unplaced => "The judge walks past {name} without slowing down."
+    }
+  }
+
+  standings.sort_by(((score, _)) => -score)
+  var lines: List<Text> = ["The autumn show of year {results.year}:"]
+  for (score, bird) in standings { lines.push("{"{score}".pad_start(5)}  {bird}") }
+  lines.push(verdict)
+  lines.join("\n")
+}
+
+pub fn farewell(game: Game) -> Text {
+  champion =
+    game.first_champion else return "You close the loft in year {game.year}, with no champion yet."
+  name = names.name(game.loft.records, champion.bird)
+  "You close the loft. Your first champion was {name}, in year {champion.year}."
+}
+
+pub fn mistake(mistake: Mistake) -> Text {
+  match mistake {
+    :unknown_verb(word) => "There's no command {quoted(word)}. Type help for the list."
+    :usage(verb) => "Type it like this: {verb.usage}"
+    :unknown_bird(name) => "No bird is called {quoted(name)}."
+    :bad_brood => "A pair can raise from 1 to {max_brood} chicks."
+  }
+}
+
+fn quoted(typed: Str) -> Text { "\"{printf.replace_control_chars(typed)}\"" }
+
+pub fn loft_refusal(records: [Record], refusal: loft.Refusal) -> Text {
+  match refusal {
+    :sold(id) => "{names.name(records, id)} has been sold."
+    :same_sex(:cock) => "A pair needs a hen as well as a cock."
+    :same_sex(:hen) => "A pair needs a cock as well as a hen."
+    :paired(id) => "{names.name(records, id)} is paired. You can unpair first."
+    :not_paired(id) => "{names.name(records, id)} isn't paired."
+    :overbooked =>
+      "The pairs and their chicks would need more than {perch_count} perches. Try fewer chicks."
+    :no_room(missing) => "There's no room. Sell {missing.with_noun("bird", "birds")} first."
+  }
+}
+
+pub fn game_refusal(refusal: game.Refusal) -> Text {
+  match refusal {
+    :wait_for(:spring) => "That has to wait for spring. The show comes first."
+    :wait_for(:autumn) => "The show is in autumn, after you hatch this year's chicks."
+  }
+}

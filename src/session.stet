@@ -1,0 +1,59 @@
+// Answers one line of the player's at a time.
+import ./commands { Command, Mistake }
+import ./game { Game, pocket_money }
+import ./loft
+import ./names
+import ./screens
+
+pub type Reply = answer(Text) | refusal(Text) | silence | goodbye
+
+pub fn respond(edit current: Game, line: Str) -> Reply uses nothing {
+  // A command is carried out in full, or not at all.
+  claim if result is not :answer(_) { identical(current, old current) }
+
+  var next = copy current
+  text = {
+    command = commands.parse(line, current.loft.records) else return :silence
+    carry_out(edit next, command) else return :goodbye
+  } catch e {
+    return :refusal(match e {
+      Mistake(mistake) => screens.mistake(mistake)
+      loft.Refusal(refusal) => screens.loft_refusal(current.loft.records, refusal)
+      game.Refusal(refusal) => screens.game_refusal(refusal)
+    })
+  }
+
+  current = next
+  :answer(text)
+}
+
+// Returns none if the player is leaving.
+fn carry_out(edit game: Game, command: Command) -> Text? {
+  match command {
+    :loft => screens.perches(game)
+    :pair(one, other, chicks) => {
+      pair = game.pair(one, other, chicks)
+      screens.paired(game.loft.records, pair)
+    }
+    :unpair(id) => {
+      pair = game.unpair(id)
+      "{screens.couple(game.loft.records, pair.parents)} are no longer paired."
+    }
+    :sell(ids) => {
+      var earned = 0
+      for id in ids { earned += game.sell(id) }
+      sold = ids.map(id => names.name(game.loft.records, id)).join(", ")
+      "You sell {sold} for {screens.coins(earned)}."
+    }
+    :hatch => {
+      chicks = game.hatch()
+      screens.hatched(game.loft.records, chicks)
+    }
+    :show => {
+      results = game.hold_show()
+      "{screens.results(game, results)}\n\nSpring comes round, with {screens.coins(pocket_money)} of pocket money.\n{screens.perches(game)}"
+    }
+    :help => screens.help()
+    :quit => none
+  }
+}

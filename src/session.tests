@@ -1,0 +1,35 @@
+// Every game starts with the cocks Alfie, Cedric and Edgar, and the hens Bess, Dot and Flora.
+fn after(lines: [Str]) -> Game {
+  var current = Game.new(1)
+  for line in lines { expect respond(edit current, line) is :answer(_) }
+  current
+}
+
+test "each refusal says what's wrong" {
+  (line, message) = each(
+    ("coo", "There's no command \"coo\". Type help for the list."),
+    ("pair Alfie", "Type it like this: pair NAME NAME [CHICKS]"),
+    ("sell \u{1b}[2J", "No bird is called \"\u{fffd}[2J\"."),
+    ("pair Cedric Dot 0", "A pair can raise from 1 to 6 chicks."),
+    ("pair Cedric Cedric", "A pair needs a hen as well as a cock."),
+    (
+      "pair Cedric Dot 3",
+      "The pairs and their chicks would need more than 12 perches. Try fewer chicks.",
+    ),
+    ("sell Flora", "Flora has been sold."),
+    ("sell Dot Bess", "Bess is paired. You can unpair first."),
+    ("unpair Dot", "Dot isn't paired."),
+    ("show", "The show is in autumn, after you hatch this year's chicks."),
+  )
+  var current = after(["pair Alfie Bess 6", "sell Flora"])
+  expect respond(edit current, line) == :refusal(message)
+  expect current.loft.perches == [0, 1, 2, 3, 4]
+}
+
+test "the status line says how many birds have to go" {
+  var current = after(["pair Alfie Bess", "pair Cedric Dot"])
+  expect screens.status(current) == "[year 1, spring | 6 of 12 perches | 12 coins | next: sell 2]"
+  expect respond(edit current, "hatch") == :refusal("There's no room. Sell 2 birds first.")
+  expect respond(edit current, "sell Edgar Flora") is :answer(_)
+  expect screens.status(current).ends_with("next: hatch 8]")
+}
