@@ -12,6 +12,7 @@ pub table Verb | usage: Str                | purpose: Str {
   sell         | "sell NAME..."            | "sell birds, to make room for the chicks"
   hatch        | "hatch"                   | "end the spring, and meet the chicks"
   show         | "show"                    | "end the autumn, with your best bird at the show"
+  genes        | "genes"                   | "see the chromosome map, and what the judge wants"
   help         | "help"                    | "print this list"
   quit         | "quit"                    | "leave the game, which isn't saved"
 }
@@ -23,6 +24,7 @@ pub type Command =
   | sell(List<Id>)
   | hatch
   | show
+  | genes
   | help
   | quit
 
@@ -41,6 +43,7 @@ pub fn parse(line: Str, records: [Record]) -> Command? {
     (:sell, [_, ..]) => :sell(birds(words[1..], records))
     (:hatch, []) => :hatch
     (:show, []) => :show
+    (:genes, []) => :genes
     (:help, _) => :help
     (:quit, []) => :quit
     else => fail Mistake.usage(verb)

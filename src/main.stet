@@ -2,6 +2,7 @@
 import cli
 import io
 import ./game { Game }
+import ./guide
 import ./screens
 import ./session
 
@@ -14,7 +15,7 @@ Options is cli.Cli { seed as "--seed NUMBER" }
 
 fn play(seed: Int) {
   var game = Game.new(seed), input = io.stdin()
-  Console.print("THE FANCY PIGEON LOFT (game {seed})\n")
+  Console.print("THE FANCY PIGEON LOFT (game {seed})\n\n{guide.introduction}\n")
   Console.print("{screens.perches(game)}\n\n{screens.status(game)}")
   while input.read_line() is some(line) {
     match session.respond(edit game, line.utf8_lossy()) {

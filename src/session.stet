@@ -1,6 +1,7 @@
 // Answers one line of the player's at a time.
 import ./commands { Command, Mistake }
 import ./game { Game, pocket_money }
+import ./guide
 import ./loft
 import ./names
 import ./screens
@@ -53,6 +54,7 @@ fn carry_out(edit game: Game, command: Command) -> Text? {
       results = game.hold_show()
       "{screens.results(game, results)}\n\nSpring comes round, with {screens.coins(pocket_money)} of pocket money.\n{screens.perches(game)}"
     }
+    :genes => guide.gene_map()
     :help => screens.help()
     :quit => none
   }
