@@ -13,7 +13,10 @@ table Cell | text: Str {
   cannot   | "-"
 }
 
-pub const legend = "SHOWS or HALF: visible   must: hidden carrier   ?: might carry   -: can't"
+pub const legend = """
+  SHOWS, HALF: you can see it   must: carries it unseen   ?: might   -: can't
+  *: sure to have a clean strand, with the feather but not its flaw
+  """
 
 fn cell(records: [Record], id: Id, gene: Gene) -> Cell {
   require id < records.size
@@ -40,13 +43,18 @@ fn cell(records: [Record], id: Id, gene: Gene) -> Cell {
   }
 }
 
+fn cell_text(records: [Record], id: Id, gene: Gene) -> Text {
+  star = if studbook.has_clean_strand(records, id, gene) { "*" } else { "" }
+  "{cell(records, id, gene).text}{star}"
+}
+
 pub fn draw(records: [Record], birds: [Id]) -> Text {
   var rows: List<List<Text>> = [row(["Name", "Sex", "Pts"], gene => gene.name)]
   for id in birds {
     record = records[id]
     score = "{show.score(record.looks)}".pad_start(3)
     rows.push(
-      row([names.name(records, id), record.sex.name, score], gene => cell(records, id, gene).text)
+      row([names.name(records, id), record.sex.name, score], gene => cell_text(records, id, gene))
     )
   }
 

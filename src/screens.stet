@@ -3,9 +3,11 @@ import printf
 import ./chart
 import ./commands { Mistake, Verb }
 import ./game { Game, Results, Season }
+import ./genes { Gene, neighbor }
 import ./loft { Pair, max_brood, perch_count }
 import ./names
 import ./records { Id, Parents, Record }
+import ./studbook { has_clean_strand }
 
 pub fn coins(count: Int) -> Text { count.with_noun("coin", "coins") }
 
@@ -56,7 +58,26 @@ pub fn hatched(records: [Record], chicks: [Id]) -> Text {
   }
 
   lines.push("\n" + chart.draw(records, chicks))
+  for id in chicks {
+    for feather in Gene.all {
+      if is_breakthrough(records, id, feather) and neighbor(feather) is some(flaw) {
+        name = names.name(records, id)
+        lines.push(
+          "A lucky crossover shows up! {name} has a strand with {feather.name} but not {flaw.name}."
+        )
+      }
+    }
+  }
+
   lines.join("\n")
+}
+
+// Ordinary stock has no clean strand, so there was a crossover in this chick or in an ancestor.
+fn is_breakthrough(records: [Record], id: Id, feather: Gene) -> Bool {
+  parents = records[id].parents else return false
+  has_clean_strand(records, id, feather)
+    and not has_clean_strand(records, parents.sire, feather)
+    and not has_clean_strand(records, parents.dam, feather)
 }
 
 pub fn results(game: Game, results: Results) -> Text {

@@ -56,6 +56,30 @@ pub fn deduce(records: [Record], id: Id, gene: Gene) -> Finding uses nothing {
   }
 }
 
+// Returns true if the bird is sure to have a strand with this feather, but without its flaw.
+pub fn has_clean_strand(records: [Record], id: Id, feather: Gene) -> Bool uses nothing {
+  require id < records.size
+
+  claim every truth: List<Genome> {
+    if explains(truth, records) and result { is_clean(truth[id], feather) }
+  }
+
+  if feather.kind is not :feather { return false }
+  flaw = neighbor(feather) else panic("every feather has a flaw")
+  wanted = deduce(records, id, feather)
+  unwanted = deduce(records, id, flaw)
+  wanted.copies.least > unwanted.copies.most
+    or (wanted.from_sire is :must and unwanted.from_sire is :cannot)
+    or (wanted.from_dam is :must and unwanted.from_dam is :cannot)
+}
+
+pub spec fn is_clean(genome: Genome, feather: Gene) -> Bool {
+  feather.kind is :feather
+    and neighbor(feather) is some(flaw)
+    and (genome.at(feather).from_sire > genome.at(flaw).from_sire
+      or genome.at(feather).from_dam > genome.at(flaw).from_dam)
+}
+
 fn certainty(may_hold: Bool, may_fail: Bool) -> Certainty {
   if not may_hold { :cannot } else if may_fail { :might } else { :must }
 }

@@ -42,6 +42,24 @@ test "a flaw is traced through inbreeding to the bird that it must have passed t
   expect copies(records, 2, :webbed) == (1, 1)
 }
 
+test "a feather without its flaw means a clean strand, and a feather with it doesn't" {
+  records = [stock([]), stock([]), chick(0, 1, [:crest]), chick(0, 1, [:crest, :wry])]
+  expect [0, 1, 2, 3].filter(id => has_clean_strand(records, id, :crest)) == [2]
+  expect not has_clean_strand(records, 2, each(:wry, :red, :lace))
+}
+
+test "a strand is clean if the flaw is sure to be on the other one" {
+  // Bird 4 has bird 3's lace, and a squint that can only have come from bird 2.
+  records = [
+    stock([:lace, :squint]),
+    stock([]),
+    chick(0, 1, [:squint]),
+    chick(0, 1, [:lace]),
+    chick(3, 2, [:lace, :squint]),
+  ]
+  expect has_clean_strand(records, 4, :lace)
+}
+
 // The model: try every way to give each bird its two copies of a gene and of the gene beside it.
 data Guess { own: Genotype, beside: Genotype }
 
