@@ -1,17 +1,20 @@
 // Turns a line that the player typed into a command.
+import ./game { lab_fee }
+import ./genes { Gene }
 import ./loft { Brood }
 import ./names
 import ./records { Id, Record }
 
 pub const usual_brood = 4
 
-pub table Verb | usage: Str                | purpose: Str {
+pub table Verb | usage: Str                | purpose: Text {
   loft         | "loft"                    | "list your birds, and what each might carry"
   pair         | "pair NAME NAME [CHICKS]" | "pair a cock and a hen, for 1 to 6 chicks (usually 4)"
   unpair       | "unpair NAME"             | "change your mind about a pair"
   sell         | "sell NAME..."            | "sell birds, to make room for the chicks"
   hatch        | "hatch"                   | "end the spring, and meet the chicks"
   show         | "show"                    | "end the autumn, with your best bird at the show"
+  test         | "test NAME GENE"          | "have the lab count a bird's copies, for {lab_fee} coins"
   genes        | "genes"                   | "see the chromosome map, and what the judge wants"
   help         | "help"                    | "print this list"
   quit         | "quit"                    | "leave the game, which isn't saved"
@@ -24,11 +27,17 @@ pub type Command =
   | sell(List<Id>)
   | hatch
   | show
+  | test(Id, Gene)
   | genes
   | help
   | quit
 
-pub type Mistake = unknown_verb(Text) | usage(Verb) | unknown_bird(Text) | bad_brood
+pub type Mistake =
+  | unknown_verb(Text)
+  | usage(Verb)
+  | unknown_bird(Text)
+  | unknown_gene(Text)
+  | bad_brood
 
 // Returns none for a blank line.
 pub fn parse(line: Str, records: [Record]) -> Command? {
@@ -43,6 +52,7 @@ pub fn parse(line: Str, records: [Record]) -> Command? {
     (:sell, [_, ..]) => :sell(birds(words[1..], records))
     (:hatch, []) => :hatch
     (:show, []) => :show
+    (:test, [name, word]) => :test(bird(name, records), gene(word))
     (:genes, []) => :genes
     (:help, _) => :help
     (:quit, []) => :quit
@@ -61,6 +71,10 @@ fn birds(typed: [Str], records: [Record]) -> List<Id> {
   var ids = List<Id>()
   for name in typed { ids.push_unique(bird(name, records)) }
   ids
+}
+
+fn gene(word: Str) -> Gene {
+  Gene.from_name(word.lower_ascii()) else fail Mistake.unknown_gene(word)
 }
 
 fn brood(word: Str) -> Brood {

@@ -1,18 +1,20 @@
 // The breeder's year and purse. Spring ends when the chicks hatch, and autumn with the show.
 import random { Rng }
-import ./genes { Looks }
+import ./genes { Copies, Gene, Looks }
 import ./loft { Brood, Loft, Pair, newcomers, perch_count }
 import ./records { Id, keeps_ancestry }
 import ./show { Award, Score, Showing }
+import ./studbook
 
 const starting_birds = 6
 const starting_coins = 12
+pub const lab_fee = 5
 
 // This comes every spring, so that a breeder with no birds and no coins can start again.
 pub const pocket_money = 4
 
 pub type Season = spring | autumn
-pub type Refusal = wait_for(Season)
+pub type Refusal = wait_for(Season) | too_dear(price: Int) | already_known(Id, Gene, Copies)
 pub data Championship { bird: Id, year: Int }
 
 pub type Game {
@@ -56,6 +58,17 @@ pub fn Game.sell(edit self, id: Id) -> Int {
   price
 }
 
+// The lab won't take a fee for what the studbook can already tell.
+pub fn Game.lab_test(edit self, id: Id, gene: Gene) -> Copies {
+  @loft.check_perched(id)
+  known = studbook.deduce(@loft.records, id, gene).copies
+  if known.least == known.most { fail Refusal.already_known(id, gene, known.least) }
+  @check_funds(lab_fee)
+  copies = @loft.lab_test(id, gene)
+  @coins -= lab_fee
+  copies
+}
+
 // Returns the chicks.
 pub fn Game.hatch(edit self) -> List<Id> {
   @check_season(:spring)
@@ -96,4 +109,8 @@ pub fn Game.hold_show(edit self) -> Results {
 
 fn Game.check_season(self, season: Season) {
   if @season != season { fail Refusal.wait_for(season) }
+}
+
+fn Game.check_funds(self, price: Int) {
+  if @coins < price { fail Refusal.too_dear(price) }
 }

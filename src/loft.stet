@@ -1,7 +1,7 @@
 // The birds themselves: their perches, their pairs and their chicks. Their genomes are private to
 // this module, so the rest of the game has only the records to go on.
 import random { Rng }
-import ./genes { Gene, Genome, Looks, conceive, deal_ordinary, is_ordinary }
+import ./genes { Copies, Gene, Genome, Looks, conceive, deal_ordinary, is_ordinary }
 import ./records { Id, Parents, Record, Sex, explains, keeps_ancestry }
 import ./studbook
 
@@ -123,6 +123,17 @@ pub fn Loft.sell(edit self, id: Id) {
   @perches.retain(perched => perched != id)
 }
 
+// Counts a bird's copies of one gene. Apart from its looks, this is the only way to observe a gene.
+pub fn Loft.lab_test(edit self, id: Id, gene: Gene) -> Copies {
+  claim if succeeds { @records[id].tested(gene) == result }
+  claim if fails { self == old self }
+
+  @check_perched(id)
+  copies = @genomes[id].at(gene).copies()
+  @records[id].tests[Int(gene)] = copies
+  copies
+}
+
 // Hatches every pair's chicks, and then parts the pairs. The chicks' records come last.
 pub fn Loft.hatch(edit self, year: Int, edit rng: Rng) {
   claim fails == (old @perches.size + old @expected_chicks() > perch_count)
@@ -148,7 +159,11 @@ fn Loft.hatch_chick(edit self, parents: Parents, year: Int, edit rng: Rng) {
   @records.push(Record { sex, year, parents, looks: genome.looks() })
 }
 
-fn Loft.check_free(self, id: Id) {
+pub fn Loft.check_perched(self, id: Id) {
   if not @perches.has(id) { fail Refusal.sold(id) }
+}
+
+fn Loft.check_free(self, id: Id) {
+  @check_perched(id)
   if @is_paired(id) { fail Refusal.paired(id) }
 }

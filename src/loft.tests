@@ -72,3 +72,14 @@ test "sold parents stay in the records" {
   loft.sell(1)
   expect loft.perches == [2] and loft.records == before
 }
+
+test "the records give away no hidden gene until the lab tests for it" {
+  carrier = Newcomer { genome: genome([:crest, :wry, :red], [:pearl]), sex: :hen }
+  var one = Loft.new(), other = Loft.new()
+  _ = one.admit(carrier, 1)
+  _ = other.admit(plain_hen(), 1)
+  expect one.records == other.records
+
+  expect one.lab_test(0, :red) == 1 and other.lab_test(0, :red) == 0
+  expect Gene.all.filter(gene => one.records[0].tested(gene) is not none) == [:red]
+}

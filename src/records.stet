@@ -1,5 +1,5 @@
 // What the player has observed of each bird. Nothing here holds a hidden gene.
-import ./genes { Gene, Genome, Looks, inherits, is_ordinary, look }
+import ./genes { Copies, Gene, Genome, Looks, gene_count, inherits, is_ordinary, look }
 
 // A bird's position in the list of records. Records are never removed, so it's good for ever.
 pub type Id = Size
@@ -11,7 +11,10 @@ pub data Record {
   year: Int,          // when it hatched, or came to the loft
   parents: Parents?,  // none for ordinary stock
   looks: Looks,
+  tests: [Copies?; gene_count] = [none; gene_count],  // the lab's results, by gene
 }
+
+pub fn Record.tested(self, gene: Gene) -> Copies? { @tests[Int(gene)] }
 
 // Whether birds with these genomes could have left these records.
 pub spec fn explains(genomes: [Genome], records: [Record]) -> Bool {
@@ -28,6 +31,7 @@ pub spec fn explains(genomes: [Genome], records: [Record]) -> Bool {
 pub spec fn agrees_with(genome: Genome, record: Record) -> Bool {
   every gene: Gene {
     record.looks.at(gene) == look(gene.dominance, genome.at(gene).copies())
+      and if record.tested(gene) is some(copies) { copies == genome.at(gene).copies() }
   }
 }
 

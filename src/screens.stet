@@ -3,7 +3,7 @@ import printf
 import ./chart
 import ./commands { Mistake, Verb }
 import ./game { Game, Results, Season }
-import ./genes { Gene, neighbor }
+import ./genes { Copies, Gene, neighbor }
 import ./loft { Pair, max_brood, perch_count }
 import ./names
 import ./records { Id, Parents, Record }
@@ -46,6 +46,11 @@ pub fn couple(records: [Record], parents: Parents) -> Text {
 
 pub fn paired(records: [Record], pair: Pair) -> Text {
   "{couple(records, pair.parents)} are paired, for {Int(pair.chicks).with_noun("chick", "chicks")}."
+}
+
+pub fn has_copies(records: [Record], id: Id, gene: Gene, copies: Copies) -> Text {
+  amount = ["no copy", "one copy", "two copies"][copies]
+  "{names.name(records, id)} has {amount} of {gene.name}"
 }
 
 pub fn hatched(records: [Record], chicks: [Id]) -> Text {
@@ -113,6 +118,7 @@ pub fn mistake(mistake: Mistake) -> Text {
     :unknown_verb(word) => "There's no command {quoted(word)}. Type help for the list."
     :usage(verb) => "Type it like this: {verb.usage}"
     :unknown_bird(name) => "No bird is called {quoted(name)}."
+    :unknown_gene(word) => "There's no gene {quoted(word)}. Type genes for the map."
     :bad_brood => "A pair can raise from 1 to {max_brood} chicks."
   }
 }
@@ -132,9 +138,12 @@ pub fn loft_refusal(records: [Record], refusal: loft.Refusal) -> Text {
   }
 }
 
-pub fn game_refusal(refusal: game.Refusal) -> Text {
+pub fn game_refusal(current: Game, refusal: game.Refusal) -> Text {
   match refusal {
     :wait_for(:spring) => "That has to wait for spring. The show comes first."
     :wait_for(:autumn) => "The show is in autumn, after you hatch this year's chicks."
+    :too_dear(price) => "That costs {coins(price)}, and you have {current.coins}."
+    :already_known(id, gene, copies) =>
+      "No need: the studbook says that {has_copies(current.loft.records, id, gene, copies)}."
   }
 }

@@ -20,7 +20,7 @@ pub fn respond(edit current: Game, line: Str) -> Reply uses nothing {
     return :refusal(match e {
       Mistake(mistake) => screens.mistake(mistake)
       loft.Refusal(refusal) => screens.loft_refusal(current.loft.records, refusal)
-      game.Refusal(refusal) => screens.game_refusal(refusal)
+      game.Refusal(refusal) => screens.game_refusal(current, refusal)
     })
   }
 
@@ -53,6 +53,10 @@ fn carry_out(edit game: Game, command: Command) -> Text? {
     :show => {
       results = game.hold_show()
       "{screens.results(game, results)}\n\nSpring comes round, with {screens.coins(pocket_money)} of pocket money.\n{screens.perches(game)}"
+    }
+    :test(id, gene) => {
+      copies = game.lab_test(id, gene)
+      "The lab finds that {screens.has_copies(game.loft.records, id, gene, copies)}."
     }
     :genes => guide.gene_map()
     :help => screens.help()

@@ -33,3 +33,16 @@ test "the status line says how many birds have to go" {
   expect respond(edit current, "sell Edgar Flora") is :answer(_)
   expect screens.status(current).ends_with("next: hatch 8]")
 }
+
+test "the lab charges only for news, and only if the player can pay" {
+  var current = after([])
+  expect respond(edit current, "test bess CREST") is :answer(text)
+    and text.starts_with("The lab finds that Bess has ")
+  expect current.coins == 7
+  expect respond(edit current, "test Bess wry") is :refusal(why) and why.starts_with("No need")
+  expect respond(edit current, "test Bess beak")
+    == :refusal("There's no gene \"beak\". Type genes for the map.")
+  expect respond(edit current, "test Dot crest") is :answer(_)
+  expect respond(edit current, "test Flora crest")
+    == :refusal("That costs 5 coins, and you have 2.")
+}

@@ -130,7 +130,10 @@ fn observed(records: [Record], gene: Gene) -> List<Bounds> {
     if explains(truth, records) { allows_all(result, truth, gene) }
   }
 
-  records.map(record => seen_as(gene.dominance, record.looks.at(gene)))
+  records.map(record => match record.tested(gene) {
+    some(copies) => Bounds { least: copies, most: copies }
+    none => seen_as(gene.dominance, record.looks.at(gene))
+  })
 }
 
 table seen_as(dominance: Dominance, look: Look) -> Bounds {

@@ -60,6 +60,13 @@ test "a strand is clean if the flaw is sure to be on the other one" {
   expect has_clean_strand(records, 4, :lace)
 }
 
+test "a lab result tells on the bird's relatives" {
+  var records = [stock([]), stock([]), chick(0, 1, [])]
+  records[0].tests[Int(Gene.red)] = 0
+  records[2].tests[Int(Gene.red)] = 1
+  expect copies(records, 1, :red) == (1, 1) and deduce(records, 2, :red).from_dam == :must
+}
+
 // The model: try every way to give each bird its two copies of a gene and of the gene beside it.
 data Guess { own: Genotype, beside: Genotype }
 
@@ -74,6 +81,7 @@ fn could_inherit(got: Genotype, sire: Genotype, dam: Genotype) -> Bool {
 
 fn fits(record: Record, gene: Gene, genotype: Genotype) -> Bool {
   record.looks.at(gene) == look(gene.dominance, genotype.copies())
+    and (record.tested(gene) is none or record.tested(gene) == genotype.copies())
 }
 
 // Whether the guesses so far extend to every bird, with `wanted` as the genotype of bird `id`.
@@ -141,6 +149,9 @@ fn random_pedigree(seed: Int) -> List<Record> {
     }
 
     records[id].looks = genomes[id].looks()
+    for gene in Gene.all {
+      if rng.below(5) == 0 { records[id].tests[Int(gene)] = genomes[id].at(gene).copies() }
+    }
   }
 
   records
