@@ -15,6 +15,8 @@ pub table Verb | usage: Str                | purpose: Text {
   hatch        | "hatch"                   | "end the spring, and meet the chicks"
   show         | "show"                    | "end the autumn, with your best bird at the show"
   test         | "test NAME GENE"          | "have the lab count a bird's copies, for {lab_fee} coins"
+  market       | "market"                  | "see the ordinary birds for sale this year"
+  buy          | "buy NUMBER"              | "buy one of them"
   genes        | "genes"                   | "see the chromosome map, and what the judge wants"
   help         | "help"                    | "print this list"
   quit         | "quit"                    | "leave the game, which isn't saved"
@@ -28,6 +30,8 @@ pub type Command =
   | hatch
   | show
   | test(Id, Gene)
+  | market
+  | buy(lot: Int)
   | genes
   | help
   | quit
@@ -53,6 +57,8 @@ pub fn parse(line: Str, records: [Record]) -> Command? {
     (:hatch, []) => :hatch
     (:show, []) => :show
     (:test, [name, word]) => :test(bird(name, records), gene(word))
+    (:market, []) => :market
+    (:buy, [lot]) => :buy(lot.to_int() else fail Mistake.usage(verb))
     (:genes, []) => :genes
     (:help, _) => :help
     (:quit, []) => :quit

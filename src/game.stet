@@ -1,7 +1,7 @@
 // The breeder's year and purse. Spring ends when the chicks hatch, and autumn with the show.
 import random { Rng }
 import ./genes { Copies, Gene, Looks }
-import ./loft { Brood, Loft, Pair, newcomers, perch_count }
+import ./loft { Brood, Loft, Newcomer, Pair, newcomers, perch_count }
 import ./records { Id, keeps_ancestry }
 import ./show { Award, Score, Showing }
 import ./studbook
@@ -9,17 +9,27 @@ import ./studbook
 const starting_birds = 6
 const starting_coins = 12
 pub const lab_fee = 5
+const market_size = 4
+const dealer_markup = 5
 
 // This comes every spring, so that a breeder with no birds and no coins can start again.
 pub const pocket_money = 4
 
 pub type Season = spring | autumn
-pub type Refusal = wait_for(Season) | too_dear(price: Int) | already_known(Id, Gene, Copies)
+
+pub type Refusal =
+  | wait_for(Season)
+  | too_dear(price: Int)
+  | already_known(Id, Gene, Copies)
+  | not_for_sale
+
 pub data Championship { bird: Id, year: Int }
 
 pub type Game {
   rng: Rng,
   pub readonly loft: Loft,
+  // A bought bird leaves a gap, so the lots keep their numbers.
+  pub readonly market: List<Newcomer?>,
   pub readonly year: Int = 1,
   pub readonly season: Season = :spring,
   pub readonly coins: Int = starting_coins,
@@ -37,7 +47,12 @@ pub fn Game.new(seed: Int) -> Game {
     _ = loft.admit(bird, 1) catch _ { panic("the first birds fit on {perch_count} perches") }
   }
 
-  Game { rng, loft }
+  market = new_market(edit rng)
+  Game { rng, loft, market }
+}
+
+fn new_market(edit rng: Rng) -> List<Newcomer?> {
+  newcomers(market_size, edit rng).map(bird => some(bird))
 }
 
 pub fn Game.pair(edit self, one: Id, other: Id, chicks: Brood) -> Pair {
@@ -56,6 +71,20 @@ pub fn Game.sell(edit self, id: Id) -> Int {
   price = sale_price(@loft.records[id].looks)
   @coins += price
   price
+}
+
+pub fn asking_price(looks: Looks) -> Int { sale_price(looks) + dealer_markup }
+
+// The lots are numbered from 1.
+pub fn Game.buy(edit self, lot: Int) -> Id {
+  if not 1 <= lot <= @market.size { fail Refusal.not_for_sale }
+  bird = @market[lot - 1] else fail Refusal.not_for_sale
+  price = asking_price(bird.looks())
+  @check_funds(price)
+  id = @loft.admit(bird, @year)
+  @market[lot - 1] = none
+  @coins -= price
+  id
 }
 
 // The lab won't take a fee for what the studbook can already tell.
@@ -104,6 +133,7 @@ pub fn Game.hold_show(edit self) -> Results {
   @year += 1
   @season = :spring
   @coins += pocket_money
+  @market = new_market(edit @rng)
   results
 }
 

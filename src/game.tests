@@ -25,3 +25,26 @@ test "an empty loft sits the show out, and still gets pocket money" {
   expect game.hatch().is_empty() and game.hold_show().entry is none
   expect earned >= 6 and game.coins == 12 + earned + 4
 }
+
+test "each lot is sold once, and the dealer restocks in spring" (seed: u32) {
+  var game = Game { ..Game.new(seed), coins: 100 }
+  some(bird) = game.market[1] else panic("the market starts full")
+  expect game.buy(2) == 6 and game.coins == 100 - asking_price(bird.looks())
+  expect game.loft.records[6].looks == bird.looks() and game.loft.records[6].sex == :hen
+  expect game.buy(each(2, 0, 5, Int.min_value())) fails :not_for_sale
+
+  _ = game.hatch()
+  _ = game.hold_show()
+  expect game.buy(2) == 7
+}
+
+test "buying takes coins and a free perch" {
+  var poor = Game { ..Game.new(1), coins: 5 }
+  expect poor.buy(1) fails :too_dear(_)
+
+  var full = Game.new(1)
+  _ = full.pair(0, 1, 6)
+  _ = full.hatch()
+  expect full.buy(1) fails :no_room(1)
+  expect full.coins == 12 and full.market[0] is not none
+}

@@ -2,11 +2,12 @@
 import printf
 import ./chart
 import ./commands { Mistake, Verb }
-import ./game { Game, Results, Season }
-import ./genes { Copies, Gene, neighbor }
+import ./game { Game, Results, asking_price }
+import ./genes { Copies, Gene, Looks, neighbor }
 import ./loft { Pair, max_brood, perch_count }
 import ./names
 import ./records { Id, Parents, Record }
+import ./show
 import ./studbook { has_clean_strand }
 
 pub fn coins(count: Int) -> Text { count.with_noun("coin", "coins") }
@@ -106,6 +107,33 @@ pub fn results(game: Game, results: Results) -> Text {
   lines.join("\n")
 }
 
+pub fn market(game: Game) -> Text {
+  if game.market.all(lot => lot is none) { return "The dealer is sold out until next spring." }
+  var lines: List<Text> = ["The dealer has these ordinary birds:"]
+  for at, lot in game.market {
+    bird = lot else continue
+    price = coins(asking_price(bird.looks()))
+    lines.push("  {at + 1}. {bird.sex.name.pad_end(4)}  {price}  {appearance(bird.looks())}")
+  }
+
+  lines.join("\n")
+}
+
+pub fn appearance(looks: Looks) -> Text {
+  shown = Gene.all.filter_map(gene => match looks.at(gene) {
+    :plain => none
+    :half => "half {gene.name}"
+    :full => "{gene.name}"
+  })
+
+  (if shown.is_empty() { "plain" } else { shown.join(", ") }) + " ({show.score(looks)} points)"
+}
+
+pub fn bought(records: [Record], id: Id) -> Text {
+  price = coins(asking_price(records[id].looks))
+  "You pay {price}, and name the bird {names.name(records, id)}.\n{chart.draw(records, [id])}"
+}
+
 pub fn farewell(game: Game) -> Text {
   champion =
     game.first_champion else return "You close the loft in year {game.year}, with no champion yet."
@@ -142,6 +170,7 @@ pub fn game_refusal(current: Game, refusal: game.Refusal) -> Text {
   match refusal {
     :wait_for(:spring) => "That has to wait for spring. The show comes first."
     :wait_for(:autumn) => "The show is in autumn, after you hatch this year's chicks."
+    :not_for_sale => "That bird isn't for sale. Type market for the list."
     :too_dear(price) => "That costs {coins(price)}, and you have {current.coins}."
     :already_known(id, gene, copies) =>
       "No need: the studbook says that {has_copies(current.loft.records, id, gene, copies)}."

@@ -58,6 +58,11 @@ fn carry_out(edit game: Game, command: Command) -> Text? {
       copies = game.lab_test(id, gene)
       "The lab finds that {screens.has_copies(game.loft.records, id, gene, copies)}."
     }
+    :market => screens.market(game)
+    :buy(lot) => {
+      id = game.buy(lot)
+      screens.bought(game.loft.records, id)
+    }
     :genes => guide.gene_map()
     :help => screens.help()
     :quit => none
