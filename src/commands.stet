@@ -14,6 +14,7 @@ pub table Verb | usage: Str                | purpose: Text {
   sell         | "sell NAME..."            | "sell birds, to make room for the chicks"
   hatch        | "hatch"                   | "end the spring, and meet the chicks"
   show         | "show"                    | "end the autumn, with your best bird at the show"
+  book         | "book [NAME]"             | "open the studbook, at its index or at one bird"
   test         | "test NAME GENE"          | "have the lab count a bird's copies, for {lab_fee} coins"
   market       | "market"                  | "see the ordinary birds for sale this year"
   buy          | "buy NUMBER"              | "buy one of them"
@@ -29,6 +30,8 @@ pub type Command =
   | sell(List<Id>)
   | hatch
   | show
+  | index
+  | page(Id)
   | test(Id, Gene)
   | market
   | buy(lot: Int)
@@ -56,6 +59,8 @@ pub fn parse(line: Str, records: [Record]) -> Command? {
     (:sell, [_, ..]) => :sell(birds(words[1..], records))
     (:hatch, []) => :hatch
     (:show, []) => :show
+    (:book, []) => :index
+    (:book, [name]) => :page(bird(name, records))
     (:test, [name, word]) => :test(bird(name, records), gene(word))
     (:market, []) => :market
     (:buy, [lot]) => :buy(lot.to_int() else fail Mistake.usage(verb))

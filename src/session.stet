@@ -4,6 +4,7 @@ import ./game { Game, pocket_money }
 import ./guide
 import ./loft
 import ./names
+import ./pedigree
 import ./screens
 
 pub type Reply = answer(Text) | refusal(Text) | silence | goodbye
@@ -54,6 +55,8 @@ fn carry_out(edit game: Game, command: Command) -> Text? {
       results = game.hold_show()
       "{screens.results(game, results)}\n\nSpring comes round, with {screens.coins(pocket_money)} of pocket money.\n{screens.perches(game)}"
     }
+    :index => pedigree.index(game.loft)
+    :page(id) => pedigree.page(game.loft, id)
     :test(id, gene) => {
       copies = game.lab_test(id, gene)
       "The lab finds that {screens.has_copies(game.loft.records, id, gene, copies)}."

@@ -136,7 +136,7 @@ fn observed(records: [Record], gene: Gene) -> List<Bounds> {
   })
 }
 
-table seen_as(dominance: Dominance, look: Look) -> Bounds {
+pub table seen_as(dominance: Dominance, look: Look) -> Bounds {
   :recessive | :plain => Bounds { least: 0, most: 1 }
   _          | :plain => Bounds { least: 0, most: 0 }
   _          | :half  => Bounds { least: 1, most: 1 }
