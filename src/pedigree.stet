@@ -3,6 +3,7 @@ import unicode
 import ./genes { Gene, neighbor }
 import ./loft { Loft }
 import ./names { name }
+import ./portrait
 import ./records { Id, Record }
 import ./screens { appearance, couple }
 import ./studbook { Bounds, Certainty, deduce, has_clean_strand }
@@ -24,6 +25,7 @@ pub fn page(loft: Loft, id: Id) -> Text {
   origin = if record.parents is none { "of ordinary stock, acquired" } else { "hatched" }
   sold = if loft.perches.has(id) { "" } else { " and since sold" }
   var lines: List<Text> = [
+    portrait.draw(record.looks),
     "{name(records, id)}, a {record.sex.name} {origin} in year {record.year}{sold}",
     "Looks: {appearance(record.looks)}",
   ]

@@ -2,10 +2,11 @@
 import printf
 import ./chart
 import ./commands { Mistake, Verb }
-import ./game { Game, Results, asking_price }
+import ./game { Entry, Game, Results, asking_price }
 import ./genes { Copies, Gene, Looks, neighbor }
 import ./loft { Pair, max_brood, perch_count }
 import ./names
+import ./portrait
 import ./records { Id, Parents, Record }
 import ./show
 import ./studbook { has_clean_strand }
@@ -93,7 +94,7 @@ pub fn results(game: Game, results: Results) -> Text {
     name = names.name(game.loft.records, entry.bird)
     standings.insert(0, (entry.score, "your {name}"))
     verdict = match entry.award {
-      :champion => "{name} is SHOW CHAMPION, and wins {coins(entry.award.prize)}!"
+      :champion => celebration(game, entry)
       :first | :second | :third =>
         "{name} comes {entry.award.name}, and wins {coins(entry.award.prize)}."
       :unplaced => "The judge walks past {name} without slowing down."
@@ -105,6 +106,23 @@ pub fn results(game: Game, results: Results) -> Text {
   for (score, bird) in standings { lines.push("{"{score}".pad_start(5)}  {bird}") }
   lines.push(verdict)
   lines.join("\n")
+}
+
+fn celebration(game: Game, entry: Entry) -> Text {
+  name = names.name(game.loft.records, entry.bird)
+  challenge = if entry.score == 100 {
+    "A perfect bird. The judge takes off his hat."
+  } else {
+    "Breed in red and pearl for a perfect 100, or quit while you're ahead."
+  }
+
+  """
+
+    {portrait.draw(game.loft.records[entry.bird].looks)}
+
+    *** {name} is SHOW CHAMPION, and wins {coins(entry.award.prize)}! ***
+    {challenge}
+    """
 }
 
 pub fn market(game: Game) -> Text {
