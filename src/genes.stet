@@ -9,13 +9,13 @@ pub type Kind = feather | flaw | color
 // crossover between a gene and the one above it. It's none for the first gene of a chromosome.
 pub table Gene | chromosome: Int | gap: Int? | kind: Kind | dominance: Dominance {
   lace         | 1               | none      | :feather   | :dominant
-  squint       | 1               | 12        | :flaw      | :dominant
+  squint       | 1               | 8         | :flaw      | :dominant
   red          | 1               | 30        | :color     | :recessive
   muffs        | 2               | none      | :feather   | :partial
-  webbed       | 2               | 15        | :flaw      | :recessive
+  webbed       | 2               | 10        | :flaw      | :recessive
   pearl        | 2               | 25        | :color     | :recessive
   crest        | 3               | none      | :feather   | :recessive
-  wry          | 3               | 18        | :flaw      | :recessive
+  wry          | 3               | 12        | :flaw      | :recessive
 }
 
 pub const gene_count = 8

@@ -35,11 +35,11 @@ test "either copy of a gene is as likely to be passed on" {
 
 test "neighbors usually travel together, and chromosomes travel separately" {
   (a, b, expected) = each(
-    (Gene.lace, Gene.squint, 12),
+    (Gene.lace, Gene.squint, 8),
     (Gene.squint, Gene.red, 30),
-    (Gene.muffs, Gene.webbed, 15),
+    (Gene.muffs, Gene.webbed, 10),
     (Gene.webbed, Gene.pearl, 25),
-    (Gene.crest, Gene.wry, 18),
+    (Gene.crest, Gene.wry, 12),
     (Gene.lace, Gene.muffs, 50),
     (Gene.pearl, Gene.crest, 50),
   )

@@ -2,7 +2,7 @@ test "the map gives each gene's points, and its distance from the one above" {
   expect gene_map().contains("""
     Chromosome 3
       o crest  +15  a crest on the head    shows with two copies
-      |  18% cross over
+      |  12% cross over
       o wry    -12  a crooked tail         shows with two copies
     """)
 }
