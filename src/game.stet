@@ -67,6 +67,8 @@ pub fn sale_price(looks: Looks) -> Int { 1 + show.score(looks) / 25 }
 
 // Returns the price.
 pub fn Game.sell(edit self, id: Id) -> Int {
+  claim every other in old @loft.perches { other == id or @loft.perches.has(other) }
+
   @loft.sell(id)
   price = sale_price(@loft.records[id].looks)
   @coins += price

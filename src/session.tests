@@ -1,3 +1,7 @@
+import random
+import ./commands { Verb }
+import ./genes { Gene }
+
 // Every game starts with the cocks Alfie, Cedric and Edgar, and the hens Bess, Dot and Flora.
 fn after(lines: [Str]) -> Game {
   var current = Game.new(1)
@@ -45,4 +49,43 @@ test "the lab charges only for news, and only if the player can pay" {
   expect respond(edit current, "test Dot crest") is :answer(_)
   expect respond(edit current, "test Flora crest")
     == :refusal("That costs 5 coins, and you have 2.")
+}
+
+// A command that's usually well formed, and usually about birds that are still in the loft.
+fn random_line(current: Game, edit rng: random.Rng) -> Text {
+  records = current.loft.records
+  var birds = rng.sample(current.loft.perches, 2)
+  while birds.size < 2 { birds.push(rng.below(records.size)) }
+  if rng.below(8) == 0 { birds[0] = rng.below(records.size) }
+  (one, other) = (names.name(records, birds[0]), names.name(records, birds[1]))
+
+  verb = if rng.below(3) == 0 { Verb.pair } else { Verb.all[rng.below(Verb.all.size)] }
+  verb.name + match verb {
+    :pair => " {one} {other} {rng.below(8)}"
+    :sell => " {one} {other}"
+    :unpair | :book => " {one}"
+    :test => " {one} {Gene.all[rng.below(Gene.all.size)].name}"
+    :buy => " {rng.below(6)}"
+    :loft | :hatch | :show | :market | :genes | :help | :quit => ""
+  }
+}
+
+test "in random play, replies fit the screen, and no bird has two perches or two mates" (
+  seed: u32,
+) {
+  var current = Game.new(seed), rng = random.new(seed)
+  for _ in 0..80 {
+    if respond(edit current, random_line(current, edit rng)) is :answer(text) | :refusal(text) {
+      for line in text.lines() { expect line.size <= 80 }
+    }
+
+    mated = current.loft.pairs.flat_map(pair => [pair.parents.sire, pair.parents.dam])
+    expect Set.of(mated).size == mated.size
+    expect Set.of(current.loft.perches).size == current.loft.perches.size
+  }
+}
+
+test "any line at all gets a reply" (verb: Verb, rest: Text) {
+  var current = after([])
+  expect respond(edit current, "{verb.name} {rest}") is not :silence
 }
