@@ -22,7 +22,9 @@ fn promise(game: Game, id: Id, feather: Gene) -> Int {
     return 12 + 2 * (wanted.least + wanted.most) - unwanted.least - unwanted.most
   }
 
-  if wanted.least == 0 { wanted.most } else if unwanted.least == 2 { 5 } else { 7 }
+  // A crossover can only help a bird that has a strand without the flaw.
+  if wanted.least == 0 { return wanted.most }
+  if unwanted.most < 2 { 7 } else if unwanted.least < 2 { 4 } else { 2 }
 }
 
 // Makes the pair whose birds do best between them on all three feathers.
@@ -62,23 +64,37 @@ fn play_year(edit game: Game, is_careful: Bool) {
   if is_careful { use_the_lab(edit game) }
 }
 
-// Buys back a feather that the loft seems to have lost, in place of its worst-looking bird.
+// If the loft has lost a feather, or is stuck with its flaw, buys a bird that can help and pairs
+// it.
 fn restock(edit game: Game) {
   for feather in feathers {
-    if game.loft.perches.any(id => promise(game, id, feather) > 1) { continue }
-    at = game.market.find_where(lot => lot is some(bird) and bird.looks().at(feather) != :plain)
-      else continue
-    worst = game.loft.perches.min_by(id => show.score(game.loft.records[id].looks)) else continue
-    say(edit game, "sell", [worst])
+    flaw = neighbor(feather) else panic("a feather has a flaw")
+    is_lost = game.loft.perches.all(id => promise(game, id, feather) <= 1)
+    is_stuck = game.loft.perches.all(id => game.loft.records[id].looks.at(flaw) == :full)
+    at = game.market.find_where(
+      lot => lot is some(bird)
+        and ((is_lost and bird.looks().at(feather) != :plain)
+          or (is_stuck and bird.looks().at(flaw) == :plain))
+    ) else continue
+
+    ranked = game.loft.perches.sorted_by(id => show.score(game.loft.records[id].looks))
+    say(edit game, "sell", ranked.first_items(1))
+    bought = game.loft.records.size
     say(edit game, "buy", [], "{at + 1}")
+    sex = game.loft.records.get(bought)?.sex else return
+    mate = ranked.last_where(id => game.loft.records[id].sex != sex) else return
+    say(edit game, "pair", [bought, mate])
+    return
   }
 }
 
-// Looks for a clean strand in birds that are sure to have the feather.
+// Looks for a clean strand in birds that are sure to have the feather, but keeps coins for the
+// market.
 fn use_the_lab(edit game: Game) {
   for id in game.loft.perches.reversed() {
     for feather in feathers {
       if promise(game, id, feather) == 7
+          and game.coins >= 30
           and neighbor(feather) is some(flaw)
           and flaw.dominance is :recessive {
         say(edit game, "test", [id], flaw.name)

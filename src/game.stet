@@ -7,10 +7,10 @@ import ./show { Award, Score, Showing }
 import ./studbook
 
 const starting_birds = 6
-const starting_coins = 12
-pub const lab_fee = 5
+const starting_coins = 25
+pub const lab_fee = 12
 const market_size = 4
-const dealer_markup = 5
+const dealer_markup = 10
 
 // This comes every spring, so that a breeder with no birds and no coins can start again.
 pub const pocket_money = 4

@@ -15,7 +15,7 @@ test "a year is pairing, hatching and then the show" (seed: u32) {
   some(entry) = game.hold_show().entry else panic("the loft has birds")
   expect game.loft.records.all(record => show.score(record.looks) <= entry.score)
   expect game.year == 2 and game.season == :spring
-  expect game.coins == 12 + entry.award.prize + 4
+  expect game.coins == 25 + entry.award.prize + 4
 }
 
 test "an empty loft sits the show out, and still gets pocket money" {
@@ -23,7 +23,7 @@ test "an empty loft sits the show out, and still gets pocket money" {
   for id in 0..6 { earned += game.sell(id) }
   expect game.sell(0) fails :sold(0)
   expect game.hatch().is_empty() and game.hold_show().entry is none
-  expect earned >= 6 and game.coins == 12 + earned + 4
+  expect earned >= 6 and game.coins == 25 + earned + 4
 }
 
 test "each lot is sold once, and the dealer restocks in spring" (seed: u32) {
@@ -46,5 +46,5 @@ test "buying takes coins and a free perch" {
   _ = full.pair(0, 1, 6)
   _ = full.hatch()
   expect full.buy(1) fails :no_room(1)
-  expect full.coins == 12 and full.market[0] is not none
+  expect full.coins == 25 and full.market[0] is not none
 }

@@ -32,7 +32,7 @@ test "each refusal says what's wrong" {
 
 test "the status line says how many birds have to go" {
   var current = after(["pair Alfie Bess", "pair Cedric Dot"])
-  expect screens.status(current) == "[year 1, spring | 6 of 12 perches | 12 coins | next: sell 2]"
+  expect screens.status(current) == "[year 1, spring | 6 of 12 perches | 25 coins | next: sell 2]"
   expect respond(edit current, "hatch") == :refusal("There's no room. Sell 2 birds first.")
   expect respond(edit current, "sell Edgar Flora") is :answer(_)
   expect screens.status(current).ends_with("next: hatch 8]")
@@ -42,13 +42,13 @@ test "the lab charges only for news, and only if the player can pay" {
   var current = after([])
   expect respond(edit current, "test bess CREST") is :answer(text)
     and text.starts_with("The lab finds that Bess has ")
-  expect current.coins == 7
+  expect current.coins == 13
   expect respond(edit current, "test Bess wry") is :refusal(why) and why.starts_with("No need")
   expect respond(edit current, "test Bess beak")
     == :refusal("There's no gene \"beak\". Type genes for the map.")
   expect respond(edit current, "test Dot crest") is :answer(_)
   expect respond(edit current, "test Flora crest")
-    == :refusal("That costs 5 coins, and you have 2.")
+    == :refusal("That costs 12 coins, and you have 1.")
 }
 
 // A command that's usually well formed, and usually about birds that are still in the loft.
