@@ -52,6 +52,9 @@ pub fn gene_map() -> Text {
 
     A bird has two strands of each chromosome, and gives each chick one. At a
     crossover, that strand is spliced from both, with the chances shown above.
+    So to part a feather from its flaw, breed from a bird that has them on just
+    one strand. A bird with the flaw on both can only pass it on.
+
     A plain bird scores {plain_score}. A champion needs {champion_score}: all three feathers, and no flaw
     that shows. The judge can't see a hidden one.
     """

@@ -4,12 +4,12 @@ import ./chart
 import ./commands { Mistake, Verb }
 import ./game { Entry, Game, Results, asking_price }
 import ./genes { Copies, Gene, Looks, neighbor }
-import ./loft { Pair, max_brood, perch_count }
+import ./loft { Loft, Pair, max_brood, perch_count }
 import ./names
 import ./portrait
-import ./records { Id, Parents, Record }
+import ./records { Id, Parents, Record, Sex }
 import ./show
-import ./studbook { has_clean_strand }
+import ./studbook { deduce, has_clean_strand }
 
 pub fn coins(count: Int) -> Text { count.with_noun("coin", "coins") }
 
@@ -23,7 +23,7 @@ pub fn status(game: Game) -> Text {
   next = if game.season is :autumn {
     "show"
   } else if game.loft.pairs.is_empty() {
-    "pair"
+    if can_breed(game.loft) { "pair" } else { "market, or hatch" }
   } else if missing > 0 {
     "sell {missing}"
   } else {
@@ -34,10 +34,26 @@ pub fn status(game: Game) -> Text {
     + " | {coins(game.coins)} | next: {next}]"
 }
 
+fn can_breed(loft: Loft) -> Bool {
+  Sex.all.all(sex => loft.perches.any(id => loft.records[id].sex == sex))
+}
+
+// Points out a line that has lost a feather, or seems to be stuck with a flaw.
+fn dead_end(records: [Record], birds: [Id], gene: Gene) -> Text? {
+  if gene.kind is :feather and birds.all(id => deduce(records, id, gene).copies.most == 0) {
+    "None of your birds carries {gene.name}. Look for it at the market."
+  } else if gene.kind is :flaw and birds.all(id => records[id].looks.at(gene) is :full) {
+    "All of your birds show {gene.name}. A bird from the market may be free of it."
+  } else {
+    none
+  }
+}
+
 pub fn perches(game: Game) -> Text {
   records = game.loft.records
   if game.loft.perches.is_empty() { return "The loft is empty." }
   var lines: List<Text> = [chart.draw(records, game.loft.perches), chart.legend]
+  lines.append(Gene.all.filter_map(gene => dead_end(records, game.loft.perches, gene)))
   for pair in game.loft.pairs { lines.push(paired(records, pair)) }
   lines.join("\n")
 }
@@ -53,6 +69,16 @@ pub fn paired(records: [Record], pair: Pair) -> Text {
 pub fn has_copies(records: [Record], id: Id, gene: Gene, copies: Copies) -> Text {
   amount = ["no copy", "one copy", "two copies"][copies]
   "{names.name(records, id)} has {amount} of {gene.name}"
+}
+
+// Charts the perched birds whose rows are different from what the earlier records gave.
+pub fn studbook_news(earlier: [Record], loft: Loft) -> Text {
+  changed = loft.perches.filter(id => chart.draw(earlier, [id]) != chart.draw(loft.records, [id]))
+  if changed.is_empty() {
+    ""
+  } else {
+    " The studbook now has:\n{chart.draw(loft.records, changed)}"
+  }
 }
 
 pub fn hatched(records: [Record], chicks: [Id]) -> Text {

@@ -63,8 +63,10 @@ fn carry_out(edit game: Game, command: Command) -> Text? {
     :index => pedigree.index(game.loft)
     :page(id) => pedigree.page(game.loft, id)
     :test(id, gene) => {
+      before = copy game.loft.records
       copies = game.lab_test(id, gene)
-      "The lab finds that {screens.has_copies(game.loft.records, id, gene, copies)}."
+      finding = screens.has_copies(game.loft.records, id, gene, copies)
+      "The lab finds that {finding}.{screens.studbook_news(before, game.loft)}"
     }
     :market => screens.market(game)
     :buy(lot) => {

@@ -89,3 +89,13 @@ test "any line at all gets a reply" (verb: Verb, rest: Text) {
   var current = after([])
   expect respond(edit current, "{verb.name} {rest}") is not :silence
 }
+
+test "a lab result charts the birds that it tells on" {
+  var current = after([])
+  :answer(text) = respond(edit current, "test Bess crest") else panic("the lab is open")
+  expect text.lines().size == 3 and text.lines()[2].starts_with("Bess hen")
+}
+
+test "a loft with no hen is pointed to the market" {
+  expect screens.status(after(["sell Bess Dot Flora"])).ends_with("next: market, or hatch]")
+}
