@@ -138,6 +138,10 @@ pub fn Loft.lab_test(edit self, id: Id, gene: Gene) -> Copies {
 pub fn Loft.hatch(edit self, year: Int, edit rng: Rng) {
   claim fails == (old @perches.size + old @expected_chicks() > perch_count)
   claim if succeeds { @perches.size == old @perches.size + old @expected_chicks() }
+  claim every id in (old @records.size)..@records.size {
+    any pair in old @pairs { @records[id].parents == pair.parents }
+  }
+
   claim if fails { self == old self }
 
   missing = @missing_perches()

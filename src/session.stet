@@ -36,6 +36,11 @@ pub fn respond(edit current: Game, line: Str) -> Reply uses nothing {
 
 // Returns none if the player is leaving.
 fn carry_out(edit game: Game, command: Command) -> Text? {
+  // No bird leaves the loft unless the player names it in a sale.
+  claim every id in old game.loft.perches {
+    game.loft.perches.has(id) or (command is :sell(ids) and ids.has(id))
+  }
+
   match command {
     :loft => screens.perches(game)
     :pair(one, other, chicks) => {
