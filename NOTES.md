@@ -16,3 +16,23 @@
 5. My loft never holds more than twelve birds, and no bird leaves it unless I sell it.
 6. Neighboring genes usually travel together, but a crossover can always part them.
 7. The show scores only what's visible, and no bird with a flaw is ever champion.
+
+## Other rules
+- What's observed is each bird's sex, parents and looks, and the results of lab tests. The studbook
+  also knows what the introduction says: in ordinary stock, which is the first six birds and the
+  market's, a feather and its flaw are always on the same strand.
+- The first birds are three cocks and three hens. Each fancy gene is on a third of their strands,
+  and on three of the eight strands in each year's market, so no gene is ever lost for good.
+- A pair is a cock and a hen, however closely related, and lasts one spring. It raises exactly the
+  number of chicks that was asked for, from 1 to 6, or 4 if none was given. They can breed next year.
+- A pair is refused if the paired birds and their chicks alone would need more than twelve perches.
+- A paired bird can't be sold. A sale of several birds is refused whole if any one is refused.
+- Selling, buying and lab tests are allowed in either season. Hatching with no pairs skips a summer.
+- The show takes the best-looking bird, or the youngest of several, and it wins a tie with a rival.
+  Rivals improve over the years, but never breed a champion. Play goes on after the player does.
+- The player starts with 25 coins, and gets 4 each spring. Prizes are 25 for a champion, and 10, 6
+  and 3 for places. A bird sells for 1 coin, and 1 more for each 25 points. The market asks 10 more.
+- A lab test costs 12 coins, and counts a perched bird's copies of one gene, without saying which
+  strand they're on. It's refused, at no cost, if the studbook already knows the count.
+- Names are never reused, and may be typed in any case. After 78 birds they gain a number.
+- The end of the input ends the game, as `quit` does.
