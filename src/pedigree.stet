@@ -6,6 +6,7 @@ import ./names { name }
 import ./portrait
 import ./records { Id, Record }
 import ./screens { appearance, couple }
+import ./show
 import ./studbook { Bounds, Certainty, deduce, has_clean_strand }
 
 pub fn index(loft: Loft) -> Text {
@@ -27,7 +28,7 @@ pub fn page(loft: Loft, id: Id) -> Text {
   var lines: List<Text> = [
     portrait.draw(record.looks),
     "{name(records, id)}, a {record.sex.name} {origin} in year {record.year}{sold}",
-    "Looks: {appearance(record.looks)}",
+    "Looks: {appearance(record.looks)} ({show.score(record.looks)} points)",
   ]
 
   lines.append(family(records, id))

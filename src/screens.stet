@@ -1,5 +1,6 @@
 // What the game says. It can read the records, but no bird's genome.
 import printf
+import unicode
 import ./chart
 import ./commands { Mistake, Verb }
 import ./game { Entry, Game, Results, asking_price }
@@ -153,14 +154,20 @@ fn celebration(game: Game, entry: Entry) -> Text {
 
 pub fn market(game: Game) -> Text {
   if game.market.all(lot => lot is none) { return "The dealer is sold out until next spring." }
-  var lines: List<Text> = ["The dealer has these ordinary birds:"]
+  var rows: List<List<Text>> = [["Lot", "Sex", "Coins", "Pts", "Looks"]]
   for at, lot in game.market {
     bird = lot else continue
-    price = coins(asking_price(bird.looks()))
-    lines.push("  {at + 1}. {bird.sex.name.pad_end(4)}  {price}  {appearance(bird.looks())}")
+    looks = bird.looks()
+    rows.push([
+      "{at + 1}",
+      bird.sex.name,
+      "{asking_price(looks)}",
+      "{show.score(looks)}",
+      appearance(looks),
+    ])
   }
 
-  lines.join("\n")
+  "The dealer has these ordinary birds:\n{unicode.format_table(rows, []).trim_end()}"
 }
 
 pub fn appearance(looks: Looks) -> Text {
@@ -170,7 +177,7 @@ pub fn appearance(looks: Looks) -> Text {
     :full => "{gene.name}"
   })
 
-  (if shown.is_empty() { "plain" } else { shown.join(", ") }) + " ({show.score(looks)} points)"
+  if shown.is_empty() { "plain" } else { shown.join(", ") }
 }
 
 pub fn bought(records: [Record], id: Id) -> Text {

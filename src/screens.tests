@@ -8,8 +8,8 @@ test "a clean strand is news only when neither parent was known to have one" {
 }
 
 test "a bird is described by what it shows" {
-  expect appearance(genome([:crest], []).looks()) == "plain (45 points)"
-  expect appearance(genome([:lace, :muffs, :wry], []).looks()) == "lace, half muffs (64 points)"
+  expect appearance(genome([:crest], []).looks()) == "plain"
+  expect appearance(genome([:lace, :muffs, :wry], []).looks()) == "lace, half muffs"
 }
 
 test "the player is warned of a lost feather and of a fixed flaw" {
@@ -19,4 +19,8 @@ test "the player is warned of a lost feather and of a fixed flaw" {
     "None of your birds carries muffs. Look for it at the market.",
   ]
   expect dead_end(records, [0, 1], each(:lace, :squint, :crest)) is none
+}
+
+test "a market bird that shows many genes still fits on one line" {
+  expect market(Game.new(2828134149)).lines().all(line => line.size <= 80)
 }
