@@ -2,7 +2,9 @@
 import random { Rng }
 import ./genes { Copies, Gene, Looks }
 import ./loft { Brood, Loft, Newcomer, Pair, newcomers, perch_count }
-import ./records { Id, keeps_ancestry }
+import ./records {
+  Id, is_untested, keeps_ancestry, keeps_results, only_adds_birds, only_adds_result,
+}
 import ./show { Award, Score, Showing }
 import ./studbook
 
@@ -37,11 +39,15 @@ pub type Game {
 }
   claim @year >= 1, @coins >= 0
   claim every method { keeps_ancestry(old @loft.records, @loft.records) }
+  claim every method { keeps_results(old @loft.records, @loft.records) }
+  claim every method except [lab_test] { only_adds_birds(old @loft.records, @loft.records) }
   claim every method except [sell] {
     every id in old @loft.perches { @loft.perches.has(id) }
   }
 
 pub fn Game.new(seed: Int) -> Game {
+  claim every record in result.loft.records { is_untested(record) }
+
   var rng = random.new(seed), loft = Loft.new()
   for bird in newcomers(starting_birds, edit rng) {
     _ = loft.admit(bird, 1) catch _ { panic("the first birds fit on {perch_count} perches") }
@@ -91,6 +97,13 @@ pub fn Game.buy(edit self, lot: Int) -> Id {
 
 // The lab won't take a fee for what the studbook can already tell.
 pub fn Game.lab_test(edit self, id: Id, gene: Gene) -> Copies {
+  claim if succeeds { only_adds_result(old @loft.records, @loft.records, id, gene) }
+  claim if succeeds {
+    @loft.records[id].tested(gene) == result and @coins == old @coins - 12
+  }
+
+  claim if fails { identical(self, old self) }
+
   @loft.check_perched(id)
   known = studbook.deduce(@loft.records, id, gene).copies
   if known.least == known.most { fail Refusal.already_known(id, gene, known.least) }

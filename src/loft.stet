@@ -2,7 +2,10 @@
 // this module, so the rest of the game has only the records to go on.
 import random { Rng }
 import ./genes { Copies, Gene, Genome, Looks, conceive, deal_ordinary, is_ordinary }
-import ./records { Id, Parents, Record, Sex, explains, keeps_ancestry }
+import ./records {
+  Id, Parents, Record, Sex, explains, keeps_ancestry, keeps_results, only_adds_birds,
+  only_adds_result,
+}
 import ./studbook
 
 pub const perch_count = 12
@@ -48,6 +51,9 @@ pub type Loft {
     @perches.has(pair.parents.sire) and @perches.has(pair.parents.dam)
   }
   claim every method { keeps_ancestry(old @records, @records) }
+  claim every method { keeps_results(old @records, @records) }
+  // Only the lab writes a hidden gene into the records.
+  claim every method except [lab_test] { only_adds_birds(old @records, @records) }
   claim every method except [sell] {
     every id in old @perches { @perches.has(id) }
   }
@@ -126,6 +132,7 @@ pub fn Loft.sell(edit self, id: Id) {
 // Counts a bird's copies of one gene. Apart from its looks, this is the only way to observe a gene.
 pub fn Loft.lab_test(edit self, id: Id, gene: Gene) -> Copies {
   claim if succeeds { @records[id].tested(gene) == result }
+  claim if succeeds { only_adds_result(old @records, @records, id, gene) }
   claim if fails { self == old self }
 
   @check_perched(id)

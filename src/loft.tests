@@ -83,3 +83,15 @@ test "the records give away no hidden gene until the lab tests for it" {
   expect one.lab_test(0, :red) == 1 and other.lab_test(0, :red) == 0
   expect Gene.all.filter(gene => one.records[0].tested(gene) is not none) == [:red]
 }
+
+test "a bird keeps all of its lab results, even once it's sold, and its chicks get none" {
+  var loft = loft_of(2), rng = random.new(1)
+  _ = loft.lab_test(0, :red)
+  _ = loft.lab_test(0, :wry)
+  _ = loft.pair(0, 1, 1)
+  loft.hatch(each(1, 4, 1000), edit rng)
+  loft.sell(0)
+
+  expect loft.records[0].tests == [none, none, 2, none, none, none, none, 0]
+  expect loft.records[each(1, 2)].tests.all(copies => copies is none)
+}

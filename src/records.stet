@@ -44,3 +44,33 @@ pub spec fn keeps_ancestry(earlier: [Record], later: [Record]) -> Bool {
       and later[id].looks == earlier[id].looks
   }
 }
+
+// Whether the later records are the earlier ones, untouched, followed by birds that have only been
+// looked at.
+pub spec fn only_adds_birds(earlier: [Record], later: [Record]) -> Bool {
+  earlier.size <= later.size and every id in 0..later.size {
+    if id < earlier.size { later[id] == earlier[id] } else { is_untested(later[id]) }
+  }
+}
+
+pub spec fn is_untested(record: Record) -> Bool {
+  every gene: Gene { record.tested(gene) is none }
+}
+
+// Whether the later records have a lab result for this gene of this bird, and no other difference.
+pub spec fn only_adds_result(earlier: [Record], later: [Record], bird: Id, gene: Gene) -> Bool {
+  earlier.size == later.size
+    and keeps_ancestry(earlier, later)
+    and bird < later.size
+    and later[bird].tested(gene) is not none
+    and every id in 0..later.size, other: Gene {
+      (id == bird and other == gene) or later[id].tested(other) == earlier[id].tested(other)
+    }
+}
+
+// Whether every lab result of the earlier records is still in the later ones.
+pub spec fn keeps_results(earlier: [Record], later: [Record]) -> Bool {
+  earlier.size <= later.size and every id in 0..earlier.size, gene: Gene {
+    earlier[id].tested(gene) is none or later[id].tested(gene) == earlier[id].tested(gene)
+  }
+}

@@ -5,7 +5,7 @@ import ./guide
 import ./loft
 import ./names
 import ./pedigree
-import ./records { keeps_ancestry }
+import ./records { keeps_ancestry, keeps_results }
 import ./screens
 
 pub type Reply = answer(Text) | refusal(Text) | silence | goodbye
@@ -14,8 +14,9 @@ pub fn respond(edit current: Game, line: Str) -> Reply uses nothing {
   // A command is carried out in full, or not at all.
   claim if result is not :answer(_) { identical(current, old current) }
 
-  // No command erases a bird's ancestry.
+  // No command erases a bird's ancestry, or a lab result.
   claim keeps_ancestry(old current.loft.records, current.loft.records)
+  claim keeps_results(old current.loft.records, current.loft.records)
 
   // Working on a copy is what undoes the first sales of a list whose last one is refused.
   var next = copy current
