@@ -1,7 +1,7 @@
 // The breeder's year and purse. Spring ends when the chicks hatch, and autumn with the show.
 import random { Rng }
 import ./genes { Copies, Gene, Looks }
-import ./loft { Brood, Loft, Newcomer, Pair, newcomers, perch_count }
+import ./loft { Brood, Loft, Newcomer, Pair, are_broods_of, is_pair_of, newcomers, perch_count }
 import ./records {
   Id, is_untested, keeps_ancestry, keeps_results, only_adds_birds, only_adds_result,
 }
@@ -41,6 +41,7 @@ pub type Game {
   claim every method { keeps_ancestry(old @loft.records, @loft.records) }
   claim every method { keeps_results(old @loft.records, @loft.records) }
   claim every method except [lab_test] { only_adds_birds(old @loft.records, @loft.records) }
+  claim every method except [pair, unpair, hatch] { @loft.pairs == old @loft.pairs }
   claim every method except [sell] {
     every id in old @loft.perches { @loft.perches.has(id) }
   }
@@ -62,6 +63,10 @@ fn new_market(edit rng: Rng) -> List<Newcomer?> {
 }
 
 pub fn Game.pair(edit self, one: Id, other: Id, chicks: Brood) -> Pair {
+  claim if succeeds {
+    is_pair_of(result, one, other, chicks) and @loft.pairs == old @loft.pairs + [result]
+  }
+
   @check_season(:spring)
   @loft.pair(one, other, chicks)
 }
@@ -115,6 +120,10 @@ pub fn Game.lab_test(edit self, id: Id, gene: Gene) -> Copies {
 
 // Returns the chicks.
 pub fn Game.hatch(edit self) -> List<Id> {
+  claim if succeeds {
+    are_broods_of(@loft.records[old @loft.records.size..], old @loft.pairs)
+  }
+
   @check_season(:spring)
   first = @loft.records.size
   @loft.hatch(@year, edit @rng)

@@ -45,11 +45,18 @@ pub type Loft {
 }
   // The records are true, and each chick has one copy of each gene from each recorded parent.
   claim explains(@genomes, @records)
-  claim @perches.size <= perch_count
+  claim @perches.size <= 12
   claim every id in @perches { id < @records.size }
   claim every pair in @pairs {
     @perches.has(pair.parents.sire) and @perches.has(pair.parents.dam)
   }
+  claim every pair in @pairs { is_cock_and_hen(@records, pair.parents) }
+  // A bird has one mate at a time.
+  claim every i in 0..@pairs.size, j in 0..i {
+    @pairs[i].parents.sire != @pairs[j].parents.sire
+      and @pairs[i].parents.dam != @pairs[j].parents.dam
+  }
+  claim every method except [pair, unpair, hatch] { @pairs == old @pairs }
   claim every method { keeps_ancestry(old @records, @records) }
   claim every method { keeps_results(old @records, @records) }
   // Only the lab writes a hidden gene into the records.
@@ -57,6 +64,30 @@ pub type Loft {
   claim every method except [sell] {
     every id in old @perches { @perches.has(id) }
   }
+
+spec fn is_cock_and_hen(records: [Record], parents: Parents) -> Bool {
+  parents.sire < records.size
+    and records[parents.sire].sex == :cock
+    and parents.dam < records.size
+    and records[parents.dam].sex == :hen
+}
+
+// Whether the pair is of these two birds, in either order, for this many chicks.
+pub spec fn is_pair_of(pair: Pair, one: Id, other: Id, chicks: Int) -> Bool {
+  pair.chicks == chicks
+    and ((pair.parents.sire == one and pair.parents.dam == other)
+      or (pair.parents.sire == other and pair.parents.dam == one))
+}
+
+// Whether each pair has just its own number of these chicks, and every chick is some pair's.
+pub spec fn are_broods_of(chicks: [Record], pairs: [Pair]) -> Bool {
+  (every pair in pairs {
+    chicks.count(chick => chick.parents == pair.parents) == pair.chicks
+  })
+    and every chick in chicks {
+      any pair in pairs { chick.parents == pair.parents }
+    }
+}
 
 // Whatever the studbook says of a bird, perched or sold, is true of its hidden genes.
 pub proof fn studbook_is_true(loft: Loft, id: Id, gene: Gene) {
@@ -96,6 +127,10 @@ pub fn Loft.admit(edit self, bird: Newcomer, year: Int) -> Id {
 pub fn Loft.pair(edit self, one: Id, other: Id, chicks: Brood) -> Pair {
   claim if fails { self == old self }
   claim if succeeds {
+    is_pair_of(result, one, other, chicks) and @pairs == old @pairs + [result]
+  }
+
+  claim if succeeds {
     @records[result.parents.sire].sex == :cock and @records[result.parents.dam].sex == :hen
   }
 
@@ -112,6 +147,7 @@ pub fn Loft.pair(edit self, one: Id, other: Id, chicks: Brood) -> Pair {
 }
 
 pub fn Loft.unpair(edit self, id: Id) -> Pair {
+  claim @pairs == (old @pairs).filter(pair => pair.parents.sire != id and pair.parents.dam != id)
   claim if fails { self == old self }
 
   at = @pairs.find_where(pair => pair.has(id)) else fail Refusal.not_paired(id)
@@ -145,8 +181,8 @@ pub fn Loft.lab_test(edit self, id: Id, gene: Gene) -> Copies {
 pub fn Loft.hatch(edit self, year: Int, edit rng: Rng) {
   claim fails == (old @perches.size + old @expected_chicks() > perch_count)
   claim if succeeds { @perches.size == old @perches.size + old @expected_chicks() }
-  claim every id in (old @records.size)..@records.size {
-    any pair in old @pairs { @records[id].parents == pair.parents }
+  claim if succeeds {
+    are_broods_of(@records[old @records.size..], old @pairs) and @pairs.is_empty()
   }
 
   claim if fails { self == old self }

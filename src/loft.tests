@@ -95,3 +95,18 @@ test "a bird keeps all of its lab results, even once it's sold, and its chicks g
   expect loft.records[0].tests == [none, none, 2, none, none, none, none, 0]
   expect loft.records[each(1, 2)].tests.all(copies => copies is none)
 }
+
+test "three pairs each raise their own number of chicks, though a fourth was parted" {
+  var loft = loft_of(8), rng = random.new(1)
+  _ = loft.pair(0, 1, 1)
+  _ = loft.pair(6, 7, 1)
+  _ = loft.pair(3, 2, 2)
+  _ = loft.unpair(7)
+  _ = loft.pair(4, 5, 3)
+  loft.sell(6)
+  loft.sell(7)
+  loft.hatch(1, edit rng)
+
+  expect loft.records[8..].filter_map(chick => chick.parents?.sire) == [0, 2, 2, 4, 4, 4]
+  expect loft.records[8..].filter_map(chick => chick.parents?.dam) == [1, 3, 3, 5, 5, 5]
+}
