@@ -4,6 +4,7 @@ import ./genes { Gene }
 import ./loft { Brood }
 import ./names
 import ./records { Id, Record }
+import ./typed { orders_sale, words_of }
 
 pub const usual_brood = 4
 
@@ -48,7 +49,14 @@ pub type Mistake =
 
 // Returns none for a blank line.
 pub fn parse(line: Str, records: [Record]) -> Command? {
+  claim if succeeds and result is some(:sell(ids)) {
+    every id in ids {
+      id < records.size and orders_sale(line, names.name(records, id))
+    }
+  }
+
   words = line.split_in(separators).filter(word => not word.is_empty())
+  prove words == words_of(line)
   first = try words.first()
   verb = Verb.from_name(first.lower_ascii()) else fail Mistake.unknown_verb(first)
   match (verb, words[1..]) {
@@ -79,6 +87,12 @@ fn bird(name: Str, records: [Record]) -> Id {
 
 // A bird that's named twice counts once.
 fn birds(typed: [Str], records: [Record]) -> List<Id> {
+  claim if succeeds {
+    every id in result {
+      id < records.size and any name in typed { names.name(records, id).equals_no_case_ascii(name) }
+    }
+  }
+
   var ids = List<Id>()
   for name in typed { ids.push_unique(bird(name, records)) }
   ids

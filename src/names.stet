@@ -30,6 +30,10 @@ pub fn name(records: [Record], id: Id) -> Text {
 
 // Finds a bird, perched or sold, whatever the case of the letters.
 pub fn find(records: [Record], typed: Str) -> Id? {
+  claim if result is some(id) {
+    id < records.size and name(records, id).equals_no_case_ascii(typed)
+  }
+
   for id in 0..records.size {
     if name(records, id).equals_no_case_ascii(typed) { return id }
   }

@@ -7,6 +7,7 @@ import ./names
 import ./pedigree
 import ./records { keeps_ancestry, keeps_results }
 import ./screens
+import ./typed { orders_sale }
 
 pub type Reply = answer(Text) | refusal(Text) | silence | goodbye
 
@@ -17,6 +18,11 @@ pub fn respond(edit current: Game, line: Str) -> Reply uses nothing {
   // No command erases a bird's ancestry, or a lab result.
   claim keeps_ancestry(old current.loft.records, current.loft.records)
   claim keeps_results(old current.loft.records, current.loft.records)
+
+  // No bird leaves the loft unless the line is "sell", with that bird's name after it.
+  claim every id in old current.loft.perches {
+    current.loft.perches.has(id) or orders_sale(line, names.name(old current.loft.records, id))
+  }
 
   // Working on a copy is what undoes the first sales of a list whose last one is refused.
   var next = copy current

@@ -30,6 +30,11 @@ test "each refusal says what's wrong" {
   expect current.loft.perches == [0, 1, 2, 3, 4]
 }
 
+test "a sale takes just the birds that the line names, however it's typed" {
+  line = each("sell Bess Edgar", "SELL edgar,BESS", "\t Sell, Bess bess  Edgar,")
+  expect after([line]).loft.perches == [0, 2, 3, 5]
+}
+
 test "the status line says how many birds have to go" {
   var current = after(["pair Alfie Bess", "pair Cedric Dot"])
   expect screens.status(current) == "[year 1, spring | 6 of 12 perches | 25 coins | next: sell 2]"
