@@ -4,7 +4,7 @@ import ./genes { Gene }
 import ./loft { Brood }
 import ./names
 import ./records { Id, Record }
-import ./typed { orders_sale, words_of }
+import ./typed { has_name_at, has_verb, orders_pair, orders_sale, orders_test, words_of }
 
 pub const usual_brood = 4
 
@@ -54,6 +54,24 @@ pub fn parse(line: Str, records: [Record]) -> Command? {
       id < records.size and orders_sale(line, names.name(records, id))
     }
   }
+
+  claim if succeeds and result is some(:test(id, tested)) {
+    id < records.size and orders_test(line, names.name(records, id), tested)
+  }
+
+  claim if succeeds and result is some(:pair(one, other, chicks)) {
+    one < records.size
+      and other < records.size
+      and orders_pair(line, names.name(records, one), names.name(records, other), chicks)
+  }
+
+  claim if succeeds and result is some(:unpair(id)) {
+    id < records.size and has_name_at(line, 1, names.name(records, id))
+  }
+
+  claim if succeeds { (result is some(:pair(_, _, _))) == has_verb(line, "pair") }
+  claim if succeeds { (result is some(:unpair(_))) == has_verb(line, "unpair") }
+  claim if succeeds { (result is some(:hatch)) == has_verb(line, "hatch") }
 
   words = line.split_in(separators).filter(word => not word.is_empty())
   prove words == words_of(line)

@@ -120,6 +120,7 @@ pub fn Game.lab_test(edit self, id: Id, gene: Gene) -> Copies {
 
 // Returns the chicks.
 pub fn Game.hatch(edit self) -> List<Id> {
+  claim if succeeds { @loft.pairs.is_empty() }
   claim if succeeds {
     are_broods_of(@loft.records[old @loft.records.size..], old @loft.pairs)
   }

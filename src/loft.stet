@@ -79,6 +79,10 @@ pub spec fn is_pair_of(pair: Pair, one: Id, other: Id, chicks: Int) -> Bool {
       or (pair.parents.sire == other and pair.parents.dam == one))
 }
 
+pub spec fn pairs_without(pairs: [Pair], id: Id) -> List<Pair> {
+  pairs.filter(pair => pair.parents.sire != id and pair.parents.dam != id)
+}
+
 // Whether each pair has just its own number of these chicks, and every chick is some pair's.
 pub spec fn are_broods_of(chicks: [Record], pairs: [Pair]) -> Bool {
   (every pair in pairs {
@@ -147,7 +151,7 @@ pub fn Loft.pair(edit self, one: Id, other: Id, chicks: Brood) -> Pair {
 }
 
 pub fn Loft.unpair(edit self, id: Id) -> Pair {
-  claim @pairs == (old @pairs).filter(pair => pair.parents.sire != id and pair.parents.dam != id)
+  claim @pairs == pairs_without(old @pairs, id)
   claim if fails { self == old self }
 
   at = @pairs.find_where(pair => pair.has(id)) else fail Refusal.not_paired(id)

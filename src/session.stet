@@ -1,27 +1,65 @@
 // Answers one line of the player's at a time.
 import ./commands { Command, Mistake }
 import ./game { Game, pocket_money }
+import ./genes { Gene }
 import ./guide
-import ./loft
-import ./names
+import ./loft { are_broods_of, pairs_without }
+import ./names { name }
 import ./pedigree
-import ./records { keeps_ancestry, keeps_results }
+import ./records { keeps_ancestry, keeps_results, only_adds_birds, only_adds_result }
 import ./screens
-import ./typed { orders_sale }
+import ./typed { has_name_at, has_verb, orders_pair, orders_sale, orders_test }
 
 pub type Reply = answer(Text) | refusal(Text) | silence | goodbye
 
 pub fn respond(edit current: Game, line: Str) -> Reply uses nothing {
+  spec before = old current.loft
+
   // A command is carried out in full, or not at all.
   claim if result is not :answer(_) { identical(current, old current) }
 
   // No command erases a bird's ancestry, or a lab result.
-  claim keeps_ancestry(old current.loft.records, current.loft.records)
-  claim keeps_results(old current.loft.records, current.loft.records)
+  claim keeps_ancestry(before.records, current.loft.records)
+  claim keeps_results(before.records, current.loft.records)
 
   // No bird leaves the loft unless the line is "sell", with that bird's name after it.
-  claim every id in old current.loft.perches {
-    current.loft.perches.has(id) or orders_sale(line, names.name(old current.loft.records, id))
+  claim every id in before.perches {
+    current.loft.perches.has(id) or orders_sale(line, name(before.records, id))
+  }
+
+  // The records gain a hidden gene only when the line orders that test, and the player pays for it.
+  claim only_adds_birds(before.records, current.loft.records)
+    or (current.coins == old current.coins - 12 and any id in 0..before.records.size, gene: Gene {
+      orders_test(line, name(before.records, id), gene)
+        and only_adds_result(before.records, current.loft.records, id, gene)
+    })
+
+  // A pair is made only as the line orders, and stays as it is until it's parted or hatches.
+  claim if result is :answer(_) and has_verb(line, "pair") {
+    current.loft.pairs.last() is some(pair)
+      and current.loft.pairs == before.pairs + [pair]
+      and orders_pair(
+        line,
+        name(before.records, pair.parents.sire),
+        name(before.records, pair.parents.dam),
+        pair.chicks,
+      )
+  } else if result is :answer(_) and has_verb(line, "unpair") {
+    any id in 0..before.records.size {
+      has_name_at(line, 1, name(before.records, id))
+        and current.loft.pairs == pairs_without(before.pairs, id)
+    }
+  } else if result is :answer(_) and has_verb(line, "hatch") {
+    current.loft.pairs.is_empty()
+  } else {
+    current.loft.pairs == before.pairs
+  }
+
+  // Each pair raises just the chicks that were asked of it, and no other command makes a chick.
+  claim if result is :answer(_) and has_verb(line, "hatch") {
+    are_broods_of(current.loft.records[before.records.size..], before.pairs)
+  } else {
+    every record in current.loft.records[before.records.size..] { record.parents is none }
   }
 
   // Working on a copy is what undoes the first sales of a list whose last one is refused.
@@ -48,6 +86,11 @@ fn carry_out(edit game: Game, command: Command) -> Text? {
     game.loft.perches.has(id) or (command is :sell(ids) and ids.has(id))
   }
 
+  claim if succeeds and command is :hatch {
+    are_broods_of(game.loft.records[old game.loft.records.size..], old game.loft.pairs)
+      and game.loft.pairs.is_empty()
+  }
+
   match command {
     :loft => screens.perches(game)
     :pair(one, other, chicks) => {
@@ -61,7 +104,7 @@ fn carry_out(edit game: Game, command: Command) -> Text? {
     :sell(ids) => {
       var earned = 0
       for id in ids { earned += game.sell(id) }
-      sold = ids.map(id => names.name(game.loft.records, id)).join(", ")
+      sold = ids.map(id => name(game.loft.records, id)).join(", ")
       "You sell {sold} for {screens.coins(earned)}."
     }
     :hatch => {
