@@ -64,6 +64,16 @@ pub fn has_clean_strand(records: [Record], id: Id, feather: Gene) -> Bool uses n
     if explains(truth, records) and result { is_clean(truth[id], feather) }
   }
 
+  // It says no only if the findings for the feather and its flaw allow a bird with no clean strand.
+  claim if not result and feather.kind is :feather and neighbor(feather) is some(flaw) {
+    any own: Genotype, beside: Genotype {
+      is_true_of(deduce(records, id, feather), own)
+        and is_true_of(deduce(records, id, flaw), beside)
+        and own.from_sire <= beside.from_sire
+        and own.from_dam <= beside.from_dam
+    }
+  }
+
   if feather.kind is not :feather { return false }
   flaw = neighbor(feather) else panic("every feather has a flaw")
   wanted = deduce(records, id, feather)

@@ -50,12 +50,13 @@ test "a feather without its flaw means a clean strand, and a feather with it doe
 
 test "a strand is clean if the flaw is sure to be on the other one" {
   // Bird 4 has bird 3's lace, and a squint that can only have come from bird 2.
+  (sire, dam) = each((3, 2), (2, 3))
   records = [
     stock([:lace, :squint]),
     stock([]),
     chick(0, 1, [:squint]),
     chick(0, 1, [:lace]),
-    chick(3, 2, [:lace, :squint]),
+    chick(sire, dam, [:lace, :squint]),
   ]
   expect has_clean_strand(records, 4, :lace)
 }
@@ -84,19 +85,20 @@ fn fits(record: Record, gene: Gene, genotype: Genotype) -> Bool {
     and (record.tested(gene) is none or record.tested(gene) == genotype.copies())
 }
 
-// Whether the guesses so far extend to every bird, with `wanted` as the genotype of bird `id`.
+// Whether the guesses so far extend to every bird, with one of those `wanted` for bird `id`.
 fn search(
   records: [Record],
   gene: Gene,
   id: Id,
-  wanted: Genotype,
+  wanted: [Guess],
   edit guesses: List<Guess>,
 ) -> Bool {
   record = records.get(guesses.size) else return true
   other = neighbor(gene) else gene
   for own in all_genotypes() {
-    if not fits(record, gene, own) or (guesses.size == id and own != wanted) { continue }
+    if not fits(record, gene, own) { continue }
     for beside in all_genotypes() {
+      if guesses.size == id and not wanted.has(Guess { own, beside }) { continue }
       is_possible = fits(record, other, beside) and match record.parents {
         some(parents) => could_inherit(own, guesses[parents.sire].own, guesses[parents.dam].own)
           and could_inherit(beside, guesses[parents.sire].beside, guesses[parents.dam].beside)
@@ -113,12 +115,26 @@ fn search(
   false
 }
 
-fn model(records: [Record], id: Id, gene: Gene) -> Finding {
-  possible = all_genotypes().filter(wanted => {
-    var guesses = List<Guess>()
-    search(records, gene, id, wanted, edit guesses)
-  })
+// Whether the records allow the bird any guess that passes the test.
+fn could_have(records: [Record], id: Id, gene: Gene, is_wanted: fn(Guess) -> Bool) -> Bool {
+  all = all_genotypes().flat_map(own => all_genotypes().map(beside => Guess { own, beside }))
+  var guesses = List<Guess>()
+  search(records, gene, id, all.filter(is_wanted), edit guesses)
+}
 
+fn deserves_star(records: [Record], id: Id, gene: Gene) -> Bool {
+  [Gene.lace, :muffs, :crest].has(gene)
+    and not could_have(
+      records,
+      id,
+      gene,
+      guess => guess.own.from_sire <= guess.beside.from_sire
+        and guess.own.from_dam <= guess.beside.from_dam,
+    )
+}
+
+fn model(records: [Record], id: Id, gene: Gene) -> Finding {
+  possible = all_genotypes().filter(own => could_have(records, id, gene, guess => guess.own == own))
   counts = possible.map(genotype => genotype.copies()).sorted()
   Finding {
     copies: Bounds { least: counts[0], most: counts[counts.size - 1] },
@@ -131,8 +147,16 @@ fn out_of(count: Int, total: Int) -> Certainty {
   if count == 0 { :cannot } else if count == total { :must } else { :might }
 }
 
+// Picks each gene from either strand, which makes clean strands common.
+fn unlinked_gamete(parent: Genome, edit rng: random.Rng) -> List<Gene> {
+  Gene.all.filter(gene => {
+    strand = if rng.below(2) == 0 { parent.from_sire } else { parent.from_dam }
+    strand[Int(gene)] == 1
+  })
+}
+
 // Seven birds, as inbred as chance makes them.
-fn random_pedigree(seed: Int) -> List<Record> {
+fn random_pedigree(seed: Int, is_linked: Bool) -> List<Record> {
   var rng = random.new(seed), genomes = List<Genome>(), records = List<Record>()
   blocks: List<List<Gene>> = [[:lace, :squint], [:red], [:muffs, :webbed], [:crest, :wry]]
   for id in 0..7 {
@@ -144,7 +168,13 @@ fn random_pedigree(seed: Int) -> List<Record> {
     } else {
       sire = rng.below(id)
       dam = (sire + 1 + rng.below(id - 1)) % id
-      genomes.push(conceive(genomes[sire], genomes[dam], edit rng))
+      genomes.push(
+        if is_linked {
+          conceive(genomes[sire], genomes[dam], edit rng)
+        } else {
+          genome(unlinked_gamete(genomes[sire], edit rng), unlinked_gamete(genomes[dam], edit rng))
+        }
+      )
       records.push(chick(sire, dam, []))
     }
 
@@ -158,8 +188,29 @@ fn random_pedigree(seed: Int) -> List<Record> {
 }
 
 test "the studbook finds exactly what trying every possibility finds" (seed: u32) {
-  records = random_pedigree(seed)
+  records = random_pedigree(seed, is_linked: each(true, false))
   for id in 0..records.size {
     for gene in Gene.all { expect deduce(records, id, gene) == model(records, id, gene) }
   }
+}
+
+// The seeds are fixed, because few pedigrees have a star that rests on which parent gave what.
+test "a bird has a star exactly when every possibility has a clean strand" {
+  var by_parent = 0
+  for seed in 0..1000 {
+    records = random_pedigree(seed, is_linked: false)
+    for id in 0..records.size {
+      for gene in Gene.all {
+        is_due = deserves_star(records, id, gene)
+        expect has_clean_strand(records, id, gene) == is_due
+        if is_due
+            and neighbor(gene) is some(flaw)
+            and copies(records, id, gene).0 <= copies(records, id, flaw).1 {
+          by_parent += 1
+        }
+      }
+    }
+  }
+
+  expect by_parent >= 20
 }
