@@ -1,3 +1,18 @@
+import ./loft { with_other_genes }
+
+// A game that the player couldn't tell from this one, though only the kept birds have the same
+// genes.
+pub fn twin_of(game: Game, kept: [Id], edit rng: Rng) -> Game {
+  stock = newcomers(100, edit rng)
+  market = game.market.map(
+    lot => lot.map(
+      bird => stock.first_where(other => other.sex == bird.sex and other.looks() == bird.looks())
+        else bird
+    )
+  )
+  Game { ..game, loft: with_other_genes(game.loft, kept, edit rng), market }
+}
+
 test "a game starts in spring with three cocks and three hens" (seed: u32) {
   game = Game.new(seed)
   expect game.season == :spring and game.loft.perches.size == 6

@@ -102,6 +102,11 @@ pub proof fn studbook_is_true(loft: Loft, id: Id, gene: Gene) {
   }
 }
 
+// Whether the two lofts are the same in all but their hidden genes.
+pub spec fn look_alike(one: Loft, other: Loft) -> Bool {
+  one.records == other.records and one.perches == other.perches and one.pairs == other.pairs
+}
+
 pub fn Loft.new() -> Loft { Loft {} }
 
 pub fn Loft.expected_chicks(self) -> Int { @pairs.sum(pair => pair.chicks) }

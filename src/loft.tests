@@ -110,3 +110,16 @@ test "three pairs each raise their own number of chicks, though a fourth was par
   expect loft.records[8..].filter_map(chick => chick.parents?.sire) == [0, 2, 2, 4, 4, 4]
   expect loft.records[8..].filter_map(chick => chick.parents?.dam) == [1, 3, 3, 5, 5, 5]
 }
+
+// Gives random genes to every bird but those that are kept. They needn't fit the records, since
+// nothing should read them.
+pub fn with_other_genes(loft: Loft, kept: [Id], edit rng: Rng) -> Loft {
+  var twin = copy loft
+  for id in 0..twin.genomes.size {
+    if kept.has(id) { continue }
+    strands = [0, 1].map(_ => Gene.all.filter(_ => rng.below(2) == 0))
+    twin.genomes[id] = genome(strands[0], strands[1])
+  }
+
+  twin
+}

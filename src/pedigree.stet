@@ -1,13 +1,21 @@
 // The studbook's pages: one for each bird, perched or sold, and an index of them all.
 import unicode
 import ./genes { Gene, neighbor }
-import ./loft { Loft }
+import ./loft { Loft, look_alike }
 import ./names { name }
 import ./portrait
 import ./records { Id, Record }
 import ./screens { appearance, couple }
 import ./show
 import ./studbook { Bounds, Certainty, deduce, has_clean_strand }
+
+// No page of the studbook depends on a hidden gene.
+pub proof fn pages_use_only_observations(one: Loft, other: Loft, id: Id) {
+  require look_alike(one, other), id < one.records.size
+
+  claim index(one) == index(other)
+  claim page(one, id) == page(other, id)
+}
 
 pub fn index(loft: Loft) -> Text {
   var rows: List<List<Text>> = [["Name", "Sex", "Year", "Parents"]]

@@ -5,12 +5,20 @@ import ./chart
 import ./commands { Mistake, Verb }
 import ./game { Entry, Game, Results, asking_price }
 import ./genes { Copies, Gene, Looks, neighbor }
-import ./loft { Loft, Pair, max_brood, perch_count }
+import ./loft { Loft, Pair, look_alike, max_brood, perch_count }
 import ./names
 import ./portrait
 import ./records { Id, Parents, Record, Sex }
 import ./show
 import ./studbook { deduce, has_clean_strand }
+
+// Neither the loft's chart nor the news after a lab test depends on a hidden gene.
+pub proof fn charts_use_only_observations(one: Game, other: Game, earlier: [Record]) {
+  require look_alike(one.loft, other.loft)
+
+  claim perches(one) == perches(other)
+  claim studbook_news(earlier, one.loft) == studbook_news(earlier, other.loft)
+}
 
 pub fn coins(count: Int) -> Text { count.with_noun("coin", "coins") }
 

@@ -57,7 +57,7 @@ test "the lab charges only for news, and only if the player can pay" {
 }
 
 // A command that's usually well formed, and usually about birds that are still in the loft.
-fn random_line(current: Game, edit rng: random.Rng) -> Text {
+pub fn random_line(current: Game, edit rng: random.Rng) -> Text {
   records = current.loft.records
   var birds = rng.sample(current.loft.perches, 2)
   while birds.size < 2 { birds.push(rng.below(records.size)) }
