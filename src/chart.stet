@@ -33,6 +33,13 @@ fn cell(records: [Record], id: Id, gene: Gene) -> Cell {
     }
   }
 
+  // What's visible is shown, and a question mark is only for what the studbook can't settle.
+  claim (result == :shows) == (records[id].looks.at(gene) == :full)
+  claim (result == :half) == (records[id].looks.at(gene) == :half)
+  claim if result is :might {
+    studbook.deduce(records, id, gene).copies.least < studbook.deduce(records, id, gene).copies.most
+  }
+
   match records[id].looks.at(gene) {
     :full => :shows
     :half => :half

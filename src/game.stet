@@ -1,9 +1,9 @@
 // The breeder's year and purse. Spring ends when the chicks hatch, and autumn with the show.
 import random { Rng }
-import ./genes { Copies, Gene, Looks }
+import ./genes { Copies, Gene, Genome, Looks }
 import ./loft { Brood, Loft, Newcomer, Pair, are_broods_of, is_pair_of, newcomers, perch_count }
 import ./records {
-  Id, is_untested, keeps_ancestry, keeps_results, only_adds_birds, only_adds_result,
+  Id, explains, is_untested, keeps_ancestry, keeps_results, only_adds_birds, only_adds_result,
 }
 import ./show { Award, Score, Showing }
 import ./studbook
@@ -108,6 +108,13 @@ pub fn Game.lab_test(edit self, id: Id, gene: Gene) -> Copies {
   }
 
   claim if fails { identical(self, old self) }
+
+  // The count that the lab gives as its reason for refusing is true.
+  claim if fails Refusal.already_known(bird, asked, count) {
+    bird == id and asked == gene and every truth: List<Genome> {
+      if explains(truth, @loft.records) { truth[id].at(gene).copies() == count }
+    }
+  }
 
   @loft.check_perched(id)
   known = studbook.deduce(@loft.records, id, gene).copies

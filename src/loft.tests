@@ -123,3 +123,5 @@ pub fn with_other_genes(loft: Loft, kept: [Id], edit rng: Rng) -> Loft {
 
   twin
 }
+
+pub fn true_genome(loft: Loft, id: Id) -> Genome { loft.genomes[id] }

@@ -4,13 +4,13 @@ import unicode
 import ./chart
 import ./commands { Mistake, Verb }
 import ./game { Entry, Game, Results, asking_price }
-import ./genes { Copies, Gene, Looks, neighbor }
+import ./genes { Copies, Gene, Genome, Looks, neighbor }
 import ./loft { Loft, Pair, look_alike, max_brood, perch_count }
 import ./names
 import ./portrait
-import ./records { Id, Parents, Record, Sex }
+import ./records { Id, Parents, Record, Sex, explains }
 import ./show
-import ./studbook { deduce, has_clean_strand }
+import ./studbook { deduce, has_clean_strand, is_clean }
 
 // Neither the loft's chart nor the news after a lab test depends on a hidden gene.
 pub proof fn charts_use_only_observations(one: Game, other: Game, earlier: [Record]) {
@@ -49,6 +49,15 @@ fn can_breed(loft: Loft) -> Bool {
 
 // Points out a line that has lost a feather, or seems to be stuck with a flaw.
 fn dead_end(records: [Record], birds: [Id], gene: Gene) -> Text? {
+  require every id in birds { id < records.size }
+
+  // A feather is called lost only if none of the birds has a copy.
+  claim every truth: List<Genome> {
+    if explains(truth, records) and gene.kind is :feather and result is not none {
+      every id in birds { truth[id].at(gene).copies() == 0 }
+    }
+  }
+
   if gene.kind is :feather and birds.all(id => deduce(records, id, gene).copies.most == 0) {
     "None of your birds carries {gene.name}. Look for it at the market."
   } else if gene.kind is :flaw and birds.all(id => records[id].looks.at(gene) is :full) {
@@ -116,6 +125,12 @@ pub fn hatched(records: [Record], chicks: [Id]) -> Text {
 
 // Ordinary stock has no clean strand, so there was a crossover in this chick or in an ancestor.
 fn is_breakthrough(records: [Record], id: Id, feather: Gene) -> Bool {
+  require id < records.size
+
+  claim every truth: List<Genome> {
+    if explains(truth, records) and result { is_clean(truth[id], feather) }
+  }
+
   parents = records[id].parents else return false
   has_clean_strand(records, id, feather)
     and not has_clean_strand(records, parents.sire, feather)
