@@ -38,6 +38,12 @@ pub type Game {
   pub readonly first_champion: Championship? = none,
 }
   claim @year >= 1, @coins >= 0
+  claim if @first_champion is some(champion) {
+    champion.bird < @loft.records.size and show.meets_standard(@loft.records[champion.bird].looks)
+  }
+  claim every method {
+    old @first_champion is none or @first_champion == old @first_champion
+  }
   claim every method { keeps_ancestry(old @loft.records, @loft.records) }
   claim every method { keeps_results(old @loft.records, @loft.records) }
   claim every method except [lab_test] { only_adds_birds(old @loft.records, @loft.records) }
@@ -148,6 +154,24 @@ pub fn Game.hold_show(edit self) -> Results {
     @loft.perches.has(entry.bird)
       and entry.score == show.score(@loft.records[entry.bird].looks)
       and (entry.award == :champion) == (entry.score >= show.champion_score)
+  }
+
+  claim fails == (old @season != :autumn)
+  claim if succeeds { (result.entry is none) == @loft.perches.is_empty() }
+  claim if succeeds and result.entry is some(entry) {
+    every id in @loft.perches {
+      spec score = show.score(@loft.records[id].looks)
+      score < entry.score or (score == entry.score and id <= entry.bird)
+    }
+  }
+
+  claim if succeeds and result.entry is some(entry) and old @first_champion is none {
+    @first_champion
+      == if entry.award is :champion {
+        some(Championship { bird: entry.bird, year: old @year })
+      } else {
+        none
+      }
   }
 
   @check_season(:autumn)

@@ -1,4 +1,4 @@
-import ./loft { with_other_genes }
+import ./loft { loft_with_champions, with_other_genes }
 
 // A game that the player couldn't tell from this one, though only the kept birds have the same
 // genes.
@@ -31,6 +31,20 @@ test "a year is pairing, hatching and then the show" (seed: u32) {
   expect game.loft.records.all(record => show.score(record.looks) <= entry.score)
   expect game.year == 2 and game.season == :spring
   expect game.coins == 25 + entry.award.prize + 4
+}
+
+test "the first champion is remembered, though it's sold and another wins" {
+  var game = Game { ..Game.new(1), loft: loft_with_champions() }
+  for (year, bird) in [(1, 2), (2, 1)] {
+    _ = game.hatch()
+    results = game.hold_show()
+    expect results.year == year and results.entry == Entry { bird, score: 90, award: :champion }
+    expect game.sell(bird) == 4
+  }
+
+  _ = game.hatch()
+  expect game.hold_show().entry is some(entry) and entry.score == 88 and entry.award != :champion
+  expect game.first_champion == Championship { bird: 2, year: 1 }
 }
 
 test "an empty loft sits the show out, and still gets pocket money" {

@@ -125,3 +125,14 @@ pub fn with_other_genes(loft: Loft, kept: [Id], edit rng: Rng) -> Loft {
 }
 
 pub fn true_genome(loft: Loft, id: Id) -> Genome { loft.genomes[id] }
+
+// A bird with everything but a straight tail, and then two champions, which hide that flaw. They
+// have no pedigree, so they're for the show and not for the studbook.
+pub fn loft_with_champions() -> Loft {
+  feathers: List<Gene> = [:lace, :muffs, :crest]
+  fancy = feathers + [:red, :pearl, :wry]
+  champion = genome(feathers, feathers + [:wry])
+  genomes: List<Genome> = [genome(fancy, fancy), champion, champion]
+  records = genomes.map(bird => Record { sex: :hen, year: 1, parents: none, looks: bird.looks() })
+  Loft { genomes, records, perches: [0, 1, 2] }
+}

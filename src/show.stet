@@ -15,15 +15,18 @@ pub table points(kind: Kind, look: Look) -> Int {
   :flaw    | _      => -12
 }
 
+// A champion shows every feather in full, and no flaw. Color can't make up for either.
+pub spec fn meets_standard(looks: Looks) -> Bool {
+  looks.at(:lace) == :full
+    and looks.at(:muffs) == :full
+    and looks.at(:crest) == :full
+    and looks.at(:squint) == :plain
+    and looks.at(:webbed) == :plain
+    and looks.at(:wry) == :plain
+}
+
 pub fn score(looks: Looks) -> Score uses nothing {
-  // A champion is a bird with every feather in full and no flaw. Color can't make up for either.
-  claim (result >= champion_score)
-    == (looks.at(:lace) == :full
-      and looks.at(:muffs) == :full
-      and looks.at(:crest) == :full
-      and looks.at(:squint) == :plain
-      and looks.at(:webbed) == :plain
-      and looks.at(:wry) == :plain)
+  claim (result >= champion_score) == meets_standard(looks)
 
   plain_score + Gene.all.sum(gene => points(gene.kind, looks.at(gene)))
 }
