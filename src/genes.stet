@@ -20,6 +20,11 @@ pub table Gene | chromosome: Int | gap: Int? | kind: Kind | dominance: Dominance
 
 pub const gene_count = 8
 
+// Neighbors usually travel together, but a crossover can always part them.
+claim every gene: Gene {
+  if gene.gap is some(gap) { 0 < gap < 50 }
+}
+
 // Returns the flaw that lies beside a feather, or the feather beside a flaw.
 pub table neighbor(gene: Gene) -> Gene? {
   :lace          => :squint

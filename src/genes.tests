@@ -46,6 +46,17 @@ test "neighbors usually travel together, and chromosomes travel separately" {
   expect (percent_parted(a, b) - expected).abs() <= 1
 }
 
+test "a bird with both forms of every gene can pass on any strand at all" {
+  parent = genome([:lace, :squint, :pearl, :crest, :wry], [:red, :muffs, :webbed])
+  var rng = random.new(1), seen = Set<Strand>()
+  for _ in 0..500_000 {
+    seen.add(gamete(parent, edit rng))
+    if seen.size == 256 { break }
+  }
+
+  expect seen.size == 256
+}
+
 test "a chick of two pure birds has one strand of each" (seed: u32) {
   var rng = random.new(seed)
   chick = conceive(genome([:crest], [:crest]), genome([:red], [:red]), edit rng)

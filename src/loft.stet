@@ -45,8 +45,15 @@ pub type Loft {
 }
   // The records are true, and each chick has one copy of each gene from each recorded parent.
   claim explains(@genomes, @records)
+  claim every record in @records {
+    if record.parents is some(parents) { is_cock_and_hen(@records, parents) }
+  }
+  // A bird's genes never change, not even to others that would fit the records.
+  claim every method { (old @genomes).is_prefix_of(@genomes) }
   claim @perches.size <= 12
   claim every id in @perches { id < @records.size }
+  // The birds perch in the order that they came, so none has two perches.
+  claim every i in 0..@perches.size, j in 0..i { @perches[j] < @perches[i] }
   claim every pair in @pairs {
     @perches.has(pair.parents.sire) and @perches.has(pair.parents.dam)
   }
@@ -206,7 +213,7 @@ pub fn Loft.hatch(edit self, year: Int, edit rng: Rng) {
 
 fn Loft.hatch_chick(edit self, parents: Parents, year: Int, edit rng: Rng) {
   proved require @perches.size < perch_count
-  proved require parents.sire < @records.size, parents.dam < @records.size
+  proved require is_cock_and_hen(@records, parents)
 
   genome = conceive(@genomes[parents.sire], @genomes[parents.dam], edit rng)
   sex: Sex = if rng.below(2) == 0 { :cock } else { :hen }

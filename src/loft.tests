@@ -136,3 +136,34 @@ pub fn loft_with_champions() -> Loft {
   records = genomes.map(bird => Record { sex: :hen, year: 1, parents: none, looks: bird.looks() })
   Loft { genomes, records, perches: [0, 1, 2] }
 }
+
+test "in the loft, chicks get crossovers from sire and from dam, at the rates on the map" {
+  year = each(1, 50)
+
+  // The sire has every fancy gene on one strand, and the dam has them on the other.
+  var paired = Loft.new(), rng = random.new(1)
+  _ = paired.admit(Newcomer { genome: genome(Gene.all, []), sex: :cock }, year)
+  _ = paired.admit(Newcomer { genome: genome([], Gene.all), sex: :hen }, year)
+  _ = paired.pair(0, 1, 5)
+  var chicks = List<Genome>(), hens = 0
+  for _ in 0..4000 {
+    var loft = copy paired
+    loft.hatch(year, edit rng)
+    chicks.extend(loft.genomes[2..])
+    hens += loft.records[2..].count(chick => chick.sex == :hen)
+  }
+
+  for at, gap in [8, 30, 50, 10, 25, 50, 12] {
+    expect is_about(gap, chicks.count(chick => chick.from_sire[at] != chick.from_sire[at + 1]))
+    expect is_about(gap, chicks.count(chick => chick.from_dam[at] != chick.from_dam[at + 1]))
+    expect is_about(50, chicks.count(chick => chick.from_sire[at] == chick.from_dam[at]))
+  }
+
+  expect is_about(50, hens)
+
+  // Nest mates each have their own luck, so few nests are all alike.
+  expect chicks.chunks(5).filter(nest => nest.all(chick => chick == nest[0])).size < 10
+}
+
+// Whether a count out of 20,000 is within one point of the percentage.
+fn is_about(percent: Int, count: Int) -> Bool { (count - 200 * percent).abs() <= 200 }

@@ -59,7 +59,9 @@ pub fn respond(edit current: Game, line: Str) -> Reply uses nothing {
   claim if result is :answer(_) and has_verb(line, "hatch") {
     are_broods_of(current.loft.records[before.records.size..], before.pairs)
   } else {
-    every record in current.loft.records[before.records.size..] { record.parents is none }
+    every id in before.records.size..current.loft.records.size {
+      current.loft.records[id].parents is none
+    }
   }
 
   // Working on a copy is what undoes the first sales of a list whose last one is refused.
@@ -90,6 +92,15 @@ fn carry_out(edit game: Game, command: Command) -> Text? {
     are_broods_of(game.loft.records[old game.loft.records.size..], old game.loft.pairs)
       and game.loft.pairs.is_empty()
   }
+
+  claim if command is not :hatch {
+    every id in (old game.loft.records.size)..game.loft.records.size {
+      game.loft.records[id].parents is none
+    }
+  }
+
+  claim keeps_results(old game.loft.records, game.loft.records)
+  claim if command is not :test(_, _) { only_adds_birds(old game.loft.records, game.loft.records) }
 
   match command {
     :loft => screens.perches(game)
