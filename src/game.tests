@@ -1,4 +1,4 @@
-import ./loft { loft_with_champions, with_other_genes }
+import ./loft { loft_with_champions, true_copies, with_other_genes }
 
 // A game that the player couldn't tell from this one, though only the kept birds have the same
 // genes.
@@ -45,6 +45,7 @@ test "the first champion is remembered, though it's sold and another wins" {
   _ = game.hatch()
   expect game.hold_show().entry is some(entry) and entry.score == 88 and entry.award != :champion
   expect game.first_champion == Championship { bird: 2, year: 1 }
+  expect game.coins == 25 + 2 * (25 + 4) + 10 + 3 * 4
 }
 
 test "an empty loft sits the show out, and still gets pocket money" {
@@ -76,4 +77,17 @@ test "buying takes coins and a free perch" {
   _ = full.hatch()
   expect full.buy(1) fails :no_room(1)
   expect full.coins == 25 and full.market[0] is not none
+}
+
+test "each year's market has every fancy gene on three strands, so none is lost for good" (
+  seed: u32,
+) {
+  var game = Game.new(seed)
+  for _ in 0..5 {
+    birds = game.market.filter_map(lot => lot)
+    expect birds.map(bird => bird.sex) == [:cock, :hen, :cock, :hen]
+    for gene in Gene.all { expect birds.sum(bird => true_copies(bird, gene)) == 3 }
+    _ = game.hatch()
+    _ = game.hold_show()
+  }
 }

@@ -167,3 +167,5 @@ test "in the loft, chicks get crossovers from sire and from dam, at the rates on
 
 // Whether a count out of 20,000 is within one point of the percentage.
 fn is_about(percent: Int, count: Int) -> Bool { (count - 200 * percent).abs() <= 200 }
+
+pub fn true_copies(bird: Newcomer, gene: Gene) -> Int { bird.genome.at(gene).copies() }

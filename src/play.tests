@@ -10,7 +10,7 @@ import ./session { random_line, respond }
 import ./studbook { has_clean_strand }
 
 // Half of the lines move the year along, so that a short game has many generations.
-fn next_line(game: Game, edit rng: Rng) -> Text {
+pub fn next_line(game: Game, edit rng: Rng) -> Text {
   loft = game.loft
   if rng.below(2) == 0 { return random_line(game, edit rng) }
   if game.season is :autumn { return "show" }
