@@ -35,7 +35,7 @@ test "a year is pairing, hatching and then the show" (seed: u32) {
 
 test "the first champion is remembered, though it's sold and another wins" {
   var game = Game { ..Game.new(1), loft: loft_with_champions() }
-  for (year, bird) in [(1, 2), (2, 1)] {
+  for (year, bird) in [(1, 4), (2, 3)] {
     _ = game.hatch()
     results = game.hold_show()
     expect results.year == year and results.entry == Entry { bird, score: 90, award: :champion }
@@ -44,7 +44,7 @@ test "the first champion is remembered, though it's sold and another wins" {
 
   _ = game.hatch()
   expect game.hold_show().entry is some(entry) and entry.score == 88 and entry.award != :champion
-  expect game.first_champion == Championship { bird: 2, year: 1 }
+  expect game.first_champion == Championship { bird: 4, year: 1 }
   expect game.coins == 25 + 2 * (25 + 4) + 10 + 3 * 4
 }
 

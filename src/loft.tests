@@ -1,4 +1,5 @@
 import random
+import ./genes { look, neighbor }
 import ./helpers { genome }
 
 fn red_cock() -> Newcomer { Newcomer { genome: genome([:red], [:red]), sex: :cock } }
@@ -111,30 +112,63 @@ test "three pairs each raise their own number of chicks, though a fourth was par
   expect loft.records[8..].filter_map(chick => chick.parents?.dam) == [1, 3, 3, 5, 5, 5]
 }
 
-// Gives random genes to every bird but those that are kept. They needn't fit the records, since
-// nothing should read them.
+// Changes hidden genes at random, but only to others that fit the records, and not in kept birds.
 pub fn with_other_genes(loft: Loft, kept: [Id], edit rng: Rng) -> Loft {
-  var twin = copy loft
-  for id in 0..twin.genomes.size {
+  var genomes = copy loft.genomes
+  for id in reverse 0..genomes.size {
     if kept.has(id) { continue }
-    strands = [0, 1].map(_ => Gene.all.filter(_ => rng.below(2) == 0))
-    twin.genomes[id] = genome(strands[0], strands[1])
+    for gene in Gene.all {
+      was = genomes[id]
+      (from_sire, from_dam) = (rng.below(2), rng.below(2))
+      beside = if loft.records[id].parents is none { neighbor(gene) else gene } else { gene }
+      for at in [Int(gene), Int(beside)] {
+        genomes[id].from_sire[at] = from_sire
+        genomes[id].from_dam[at] = from_dam
+      }
+
+      if not (fits(genomes, loft.records, id, gene) and fits(genomes, loft.records, id, beside)) {
+        genomes[id] = was
+      }
+    }
   }
 
-  twin
+  Loft { ..loft, genomes }
+}
+
+// Whether a bird's copies of the gene agree with its record, its parents and its chicks.
+fn fits(genomes: [Genome], records: [Record], id: Id, gene: Gene) -> Bool {
+  copies = genomes[id].at(gene).copies()
+  if records[id].looks.at(gene) != look(gene.dominance, copies) { return false }
+  if (records[id].tested(gene) else copies) != copies { return false }
+  for chick in id..records.size {
+    parents = records[chick].parents else continue
+    if chick != id and parents.sire != id and parents.dam != id { continue }
+    (got, sire, dam) =
+      (genomes[chick].at(gene), genomes[parents.sire].at(gene), genomes[parents.dam].at(gene))
+    if not [sire.from_sire, sire.from_dam].has(got.from_sire) { return false }
+    if not [dam.from_sire, dam.from_dam].has(got.from_dam) { return false }
+  }
+
+  true
 }
 
 pub fn true_genome(loft: Loft, id: Id) -> Genome { loft.genomes[id] }
 
-// A bird with everything but a straight tail, and then two champions, which hide that flaw. They
-// have no pedigree, so they're for the show and not for the studbook.
+// Two sold parents and their chicks: one with everything but a straight tail, and then two
+// champions, which hide that flaw.
 pub fn loft_with_champions() -> Loft {
   feathers: List<Gene> = [:lace, :muffs, :crest]
   fancy = feathers + [:red, :pearl, :wry]
-  champion = genome(feathers, feathers + [:wry])
-  genomes: List<Genome> = [genome(fancy, fancy), champion, champion]
-  records = genomes.map(bird => Record { sex: :hen, year: 1, parents: none, looks: bird.looks() })
-  Loft { genomes, records, perches: [0, 1, 2] }
+  (parent, champion) = (genome(Gene.all, []), genome(feathers, feathers + [:wry]))
+  genomes: List<Genome> = [parent, parent, genome(fancy, fancy), champion, champion]
+  records = List.filled_by(5, id => Record {
+    sex: if id == 0 { :cock } else { :hen },
+    year: 1,
+    parents: if id < 2 { none } else { Parents { sire: 0, dam: 1 } },
+    looks: genomes[id].looks(),
+  })
+
+  Loft { genomes, records, perches: [2, 3, 4] }
 }
 
 test "in the loft, chicks get crossovers from sire and from dam, at the rates on the map" {
