@@ -24,3 +24,16 @@ test "a game prints its seed, which replays it" with scenarios {
 test "a bad option is refused" with scenarios {
   with_tool(() => { expect run_command("--seed pigeon").exit_code == 2 })
 }
+
+test "the README's first year plays as it says, and blank or refused lines don't disturb it"
+    with scenarios {
+  with_tool(() => {
+    noise = each("", "\n", "sell Alfie Nobody\n", "sell Edgar Bess\n")
+    moves = "pair Alfie Bess\npair Cedric Dot\n{noise}sell Edgar Flora\nhatch\nsell Alfie\nshow\nbook Gus\n"
+    lines = run_command("--seed 3", input: moves).stdout.lines().map(line => "{line}")
+    expect lines.has("Gus    cock  51 | SHOWS SHOWS  must | -     -      ?     | SHOWS  SHOWS")
+    expect lines.has("Hugo   cock  63 | SHOWS SHOWS  must | -     -      ?     | SHOWS* must")
+    expect lines.has("Sire: Alfie, of ordinary stock")
+    expect lines.any(line => line.starts_with("[year 2, spring | 11 of 12 perches"))
+  })
+}
