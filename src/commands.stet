@@ -71,6 +71,7 @@ pub fn parse(line: Str, records: [Record]) -> Command? {
 
   claim if succeeds { (result is some(:pair(_, _, _))) == has_verb(line, "pair") }
   claim if succeeds { (result is some(:unpair(_))) == has_verb(line, "unpair") }
+  claim if succeeds { (result is some(:test(_, _))) == has_verb(line, "test") }
   claim if succeeds { (result is some(:hatch)) == has_verb(line, "hatch") }
 
   words = line.split_in(separators).filter(word => not word.is_empty())

@@ -206,8 +206,24 @@ pub fn Loft.hatch(edit self, year: Int, edit rng: Rng) {
   missing = @missing_perches()
   if missing > 0 { fail Refusal.no_room(missing) }
 
-  for pair in replace(edit @pairs, []) {
-    for _ in 0..pair.chicks { @hatch_chick(pair.parents, year, edit rng) }
+  spec first = @records.size
+  pairs = replace(edit @pairs, [])
+  for at, pair in pairs {
+    // The pairs so far have all of their chicks, and the rest have none yet.
+    invariant first <= @records.size and every i in 0..pairs.size {
+      @records[first..].count(chick => chick.parents == pairs[i].parents)
+        == if i < at { pairs[i].chicks } else { 0 }
+    }
+
+    for hatched in 0..pair.chicks {
+      // The same, partway through a pair's brood.
+      invariant first <= @records.size and every i in 0..pairs.size {
+        @records[first..].count(chick => chick.parents == pairs[i].parents)
+          == if i < at { pairs[i].chicks } else if i == at { hatched } else { 0 }
+      }
+
+      @hatch_chick(pair.parents, year, edit rng)
+    }
   }
 }
 

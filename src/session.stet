@@ -27,12 +27,16 @@ pub fn respond(edit current: Game, line: Str) -> Reply uses nothing {
     current.loft.perches.has(id) or orders_sale(line, name(before.records, id))
   }
 
-  // The records gain a hidden gene only when the line orders that test, and the player pays for it.
-  claim only_adds_birds(before.records, current.loft.records)
-    or (current.coins == old current.coins - 12 and any id in 0..before.records.size, gene: Gene {
+  // A lab test is paid for, and records the one result that the line orders. No other command puts
+  // a hidden gene in the records.
+  claim if result is :answer(_) and has_verb(line, "test") {
+    current.coins == old current.coins - 12 and any id in 0..before.records.size, gene: Gene {
       orders_test(line, name(before.records, id), gene)
         and only_adds_result(before.records, current.loft.records, id, gene)
-    })
+    }
+  } else {
+    only_adds_birds(before.records, current.loft.records)
+  }
 
   // A pair is made only as the line orders, and stays as it is until it's parted or hatches.
   claim if result is :answer(_) and has_verb(line, "pair") {
@@ -88,6 +92,7 @@ fn carry_out(edit game: Game, command: Command) -> Text? {
     game.loft.perches.has(id) or (command is :sell(ids) and ids.has(id))
   }
 
+  // The rest are parts of the claims on `respond`, which prove much sooner with them.
   claim if succeeds and command is :hatch {
     are_broods_of(game.loft.records[old game.loft.records.size..], old game.loft.pairs)
       and game.loft.pairs.is_empty()
