@@ -7,6 +7,8 @@
   measure of a game is the year of its first champion.
 - Real pigeons have genes that a hen gets only from her sire. SPEC.md gives every chick a copy of
   each gene from each parent, so the game has no such genes.
+- Rule 7 says that no bird with a flaw is ever champion, but SPEC.md has the show score only what's
+  visible. So a flaw there is one that shows, and a champion may carry a hidden one.
 
 ## Rules that must always hold
 1. Every chick gets exactly one copy of each gene from each parent.
@@ -16,6 +18,9 @@
 5. My loft never holds more than twelve birds, and no bird leaves it unless I sell it.
 6. Neighboring genes usually travel together, but a crossover can always part them.
 7. The show scores only what's visible, and no bird with a flaw is ever champion.
+8. A lab result that I paid for is never lost.
+9. A bird gets a star whenever the records make it sure to have a clean strand.
+10. Each pair raises just the number of chicks that I asked of it.
 
 ## Other rules
 - What's observed is each bird's sex, parents and looks, and the results of lab tests. The studbook
@@ -23,8 +28,8 @@
   market's, a feather and its flaw are always on the same strand.
 - The first birds are three cocks and three hens. Each fancy gene is on a third of their strands,
   and on three of the eight strands in each year's market, so no gene is ever lost for good.
-- A pair is a cock and a hen, however closely related, and lasts one spring. It raises exactly the
-  number of chicks that was asked for, from 1 to 6, or 4 if none was given. They can breed next year.
+- A pair is a cock and a hen, however closely related, and lasts one spring. It can be asked for 1 to
+  6 chicks, and raises 4 if no number was given. They can breed next year.
 - A pair is refused if the paired birds and their chicks alone would need more than twelve perches.
 - A paired bird can't be sold. A sale of several birds is refused whole if any one is refused.
 - Selling, buying and lab tests are allowed in either season. Hatching with no pairs skips a summer.

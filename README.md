@@ -28,31 +28,58 @@ Hugo is the lucky one. The star says that he has a strand with the crest, but no
 `market` and `buy` bring in fresh blood. `help` lists every command. The game isn't saved.
 
 ## What's proved
-These hold for every command that finishes.
-- Every chick gets one copy of each gene from its sire and one from its dam, and those are two
-  birds that you paired.
+These hold for every line that gets a reply. The proofs run from the line that you typed to the
+game's state, and to the studbook's findings. Putting those into words is only tested.
+- Every chick gets one copy of each gene from its sire and one from its dam, and a bird's genes
+  never change.
+- A pair is the cock and the hen that your `pair` line names, and a bird has one mate at a time.
+  The pair lasts until an `unpair` names one of them, or you hatch. It then raises exactly the
+  number of chicks that you asked of it, and there are no other chicks.
+- The records hold each bird's real looks, and no lab result but those that you ordered. A `test`
+  line that's accepted costs 12 coins, and records the true count for just that bird and gene. No
+  result is ever lost or changed.
+- The studbook's pages and the loft's chart depend on nothing hidden: two lofts with the same
+  records, perches and pairs print the same ones. That the other replies give nothing away is only
+  tested.
 - Whatever the studbook deduces (a number of copies, the parent that a copy came from, a clean
-  strand, a chart's `must` or `-`) is true of the bird. It's also true of any other hidden genes
-  that would fit what you've observed, so it can't rest on anything that you haven't seen.
+  strand, a chart's `must` or `-`, a lost feather) is true of the bird, and of any other hidden
+  genes that would fit the records.
+- A bird gets its star whenever the findings for a feather and its flaw leave no doubt of a clean
+  strand, and the chart has a `?` only where they leave the count open. That the findings
+  themselves miss nothing is only tested.
 - No command removes a bird from the studbook or changes its parents, and a sale changes no record.
-- The loft never holds more than twelve birds. The chicks hatch if they fit, and no bird leaves
-  unless a `sell` command names it.
-- The show scores your entry by its looks alone. It's champion if it shows all three feathers in
-  full and no flaw, and never otherwise.
+- The loft never holds more than twelve birds, and none has two perches. No bird leaves unless your
+  line is `sell`, with its name after it. That no two birds share a name is only tested.
+- The show enters your best-looking bird, or the youngest of several, and scores it by its looks
+  alone. It's champion if it shows all three feathers in full and no flaw, and never otherwise.
+- On the map, the chance of a crossover between neighbors is above 0 and below a half. That chicks
+  follow the map is only tested.
 - A refused command changes nothing.
 
 ## What's only tested
-- That the studbook says "might" only when the records really leave it open. It's compared with a
-  search of every possibility, on random pedigrees of seven birds.
-- How often crossovers happen, that either copy of a gene is as likely to be passed on, and how many
-  copies it takes for a gene to show.
-- Reading commands and names, and putting the findings into words and pictures, including the
-  evidence on a bird's page.
-- The seasons, prices and placings, and that a bird has one mate at a time.
+- That a good line is accepted, and a bad one refused. The proofs say what an accepted line does,
+  and a game that refused every line would pass them. Random play is compared with a plain model
+  of the seasons, sales, pairs, prices and prizes.
+- That the studbook says "might", or withholds a star, only when the records really leave it open.
+  It's compared with a search of every possibility, on random pedigrees of seven birds.
+- That no reply or price depends on a gene that you haven't seen. Each line of a random game is
+  also given to a twin, whose birds have other genes that fit the same records.
+- The words and pictures. Printed charts and pages, with their evidence, are read back and compared
+  with the birds' real genes.
+- How often crossovers happen, that either copy of a gene is as likely to be passed on, how many
+  copies it takes for a gene to show, which flaw lies beside which feather, and the judge's points.
+  The proofs take the last three from the game's own tables.
+- Birds' names, the genes that the first birds and the market's are dealt, and that `main` passes
+  each line to the game and prints its reply.
 - That the game can be won by care, and isn't won by pairing birds blindly.
 - That the program doesn't crash or hang, in random play and in a game of 300 years.
+
+## What's checked as it runs
+The program stops, rather than go on with a wrong answer, if the studbook finds that no genes fit a
+bird's records, or if an index or a sum is out of range. No test has made that happen in play.
 
 ## The code
 In src/, `genes` is inheritance, and `loft` holds the birds and keeps their genomes private.
 `records` is what the player has observed, which is all that `studbook` and `show` are given. `game`
 adds the seasons and coins, `session` answers one line, and the rest read commands or draw screens.
+`typed` says what a line orders, for the claims alone. play.tests and model.tests play random games.
