@@ -28,8 +28,9 @@ Hugo is the lucky one. The star says that he has a strand with the crest, but no
 `market` and `buy` bring in fresh blood. `help` lists every command. The game isn't saved.
 
 ## What's proved
-These hold for every line that gets a reply. The proofs run from the line that you typed to the
-game's state, and to the studbook's findings. Putting those into words is only tested.
+These hold for every line that gets a reply. The proofs about sales, pairs, chicks and lab results
+start from the line that you typed. They all stop at the game's state and the studbook's findings,
+and putting those into words is only tested.
 - Every chick gets one copy of each gene from its sire and one from its dam, and a bird's genes
   never change.
 - A pair is the cock and the hen that your `pair` line names, and a bird has one mate at a time.
