@@ -49,7 +49,7 @@ fn answer_to(game: Game, line: Str) -> Text {
   text
 }
 
-fn is_really_clean(genome: Genome, feather: Gene) -> Bool {
+pub fn is_really_clean(genome: Genome, feather: Gene) -> Bool {
   flaw = neighbor(feather) else return false
   feather.kind is :feather
     and [genome.from_sire, genome.from_dam].any(
