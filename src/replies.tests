@@ -5,7 +5,7 @@ import ./genes { Gene }
 import ./loft { true_genome }
 import ./names
 import ./play { is_really_clean, next_line }
-import ./records { Id }
+import ./records { Id, Parents }
 import ./session { respond }
 
 // A reply, with the game as it was before the line and after it.
@@ -78,4 +78,52 @@ test "whatever a reply says of the birds' genes is true" {
 
   expect amounts.all(amount => met.has("lab {amount}") and met.has("known {amount}"))
   expect met.has("lost") and met.has("stuck") and met.has("crossover")
+}
+
+fn are_parents(game: Game, chick: Str, sire: Str, dam: Str) -> Bool {
+  game.loft.records[bird_named(game, chick)].parents
+    == Parents { sire: bird_named(game, sire), dam: bird_named(game, dam) }
+}
+
+test "each chick is announced once, with its real parents" {
+  var most_nests = 0
+  for_each_turn(turn => {
+    var announced = List<Id>(), nests = 0
+    for line in turn.reply.lines() {
+      words = words_in(line)
+      [sire, "and", dam, "raised", ..] = words else continue
+      nests += 1
+      for chick in words[4..] {
+        expect are_parents(turn.after, chick, sire, dam)
+        announced.push(bird_named(turn.after, chick))
+      }
+    }
+
+    expect announced == turn.after.loft.perches.filter(
+      id => id >= turn.before.loft.records.size and turn.after.loft.records[id].parents is not none
+    )
+    most_nests = max(most_nests, nests)
+  })
+
+  expect most_nests >= 2
+}
+
+test "the index gives every bird its real parents, whoever has been sold" (seed: u32) {
+  var game = Game.new(seed), rng = random.new(seed)
+  while game.year <= 8 { _ = respond(edit game, next_line(game, edit rng)) }
+
+  :answer(index) = respond(edit game, "book") else panic("the studbook is always open")
+  rows = index.lines().map(line => words_in(line))
+  expect rows.size == game.loft.records.size + 2  // with the heading and the closing hint
+  for id, record in game.loft.records {
+    row = rows[id + 1]
+    expect bird_named(game, row[0]) == id
+    expect row[1] == record.sex.name and row[2] == "{record.year}"
+    expect row.has("sold") == not game.loft.perches.has(id)
+    expect match row[3..] {
+      ["unknown", ..] => record.parents is none
+      [sire, "and", dam, ..] => are_parents(game, row[0], sire, dam)
+      else => false
+    }
+  }
 }
