@@ -13,6 +13,8 @@ pub fn twin_of(game: Game, kept: [Id], edit rng: Rng) -> Game {
   Game { ..game, loft: with_other_genes(game.loft, kept, edit rng), market }
 }
 
+pub fn game_with_champions() -> Game { Game { ..Game.new(1), loft: loft_with_champions() } }
+
 test "a game starts in spring with three cocks and three hens" (seed: u32) {
   game = Game.new(seed)
   expect game.season == :spring and game.loft.perches.size == 6
@@ -34,7 +36,7 @@ test "a year is pairing, hatching and then the show" (seed: u32) {
 }
 
 test "the first champion is remembered, though it's sold and another wins" {
-  var game = Game { ..Game.new(1), loft: loft_with_champions() }
+  var game = game_with_champions()
   for (year, bird) in [(1, 4), (2, 3)] {
     _ = game.hatch()
     results = game.hold_show()

@@ -1,12 +1,14 @@
 // Reads back what the replies say in random games, and compares it with what really happened.
 import random
-import ./game { Game }
+import ./game { Game, game_with_champions }
 import ./genes { Gene }
 import ./loft { true_genome }
 import ./names
 import ./play { is_really_clean, next_line }
 import ./records { Id, Parents }
+import ./screens
 import ./session { respond }
+import ./show
 
 // A reply, with the game as it was before the line and after it.
 data Turn { before: Game, after: Game, reply: Text }
@@ -126,4 +128,66 @@ test "the index gives every bird its real parents, whoever has been sold" (seed:
       else => false
     }
   }
+}
+
+test "the coins that a reply names are the ones that changed hands" {
+  var met = Set<Text>()
+  for_each_turn(turn => {
+    var gained = 0
+    for line in turn.reply.lines() {
+      words = words_in(line)
+      at = words.find_where(word => word == "coin" or word == "coins") else continue
+      amount = words[at - 1].to_int() else continue
+      sign = match words {
+        ["You", "sell", ..] | ["Spring", ..] => 1
+        [_, "comes", _, "and", "wins", ..] | [_, "is", "SHOW", "CHAMPION", ..] => 1
+        ["You", "pay", ..] => -1
+        else => continue
+      }
+
+      gained += sign * amount
+      met.add(words[1])
+    }
+
+    // The lab's fee is in the help, and not in its reply.
+    if turn.reply.starts_with("The lab finds") { gained -= 12 }
+    expect turn.after.coins == turn.before.coins + gained
+  })
+
+  expect ["sell", "pay", "comes"].all(verb => met.has(verb))
+}
+
+test "each lot that the market lists is bought by that number, at that price" (seed: u32) {
+  var game = Game.new(seed), rng = random.new(seed)
+  for id in 0..6 { _ = game.sell(id) }
+
+  // The second purchase is from a list with a gap in it.
+  for listed in [4, 3] {
+    :answer(market) = respond(edit game, "market") else panic("the market is always open")
+    rows = market.lines().map(line => words_in(line))
+    expect rows.size == 2 + listed
+    row = rows[2 + rng.below(listed)]
+    purse = game.coins
+    expect respond(edit game, "buy {row[0]}") is :answer(_)
+
+    bird = game.loft.records.last() else panic("a bird was bought")
+    expect row[1] == bird.sex.name and row[2] == "{purse - game.coins}"
+    expect row[3] == "{show.score(bird.looks)}"
+    expect row[4..] == words_in(screens.appearance(bird.looks))
+  }
+}
+
+test "only a champion is hailed as one, and the farewell names the first" {
+  var game = game_with_champions()
+  for (bird, verdict) in [
+    ("Edith", "*** Edith is SHOW CHAMPION, and wins 25 coins! ***"),
+    ("Dot", "*** Dot is SHOW CHAMPION, and wins 25 coins! ***"),
+    ("Clara", "Clara comes first, and wins 10 coins."),
+  ] {
+    _ = respond(edit game, "hatch")
+    expect respond(edit game, "show") is :answer(text) and text.lines().has(verdict)
+    _ = respond(edit game, "sell {bird}")
+  }
+
+  expect screens.farewell(game) == "You close the loft. Your first champion was Edith, in year 1."
 }
