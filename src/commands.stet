@@ -55,6 +55,14 @@ pub fn parse(line: Str, records: [Record]) -> Command? {
     }
   }
 
+  claim if succeeds and result is some(:sell(ids)) {
+    every at in 1..words_of(line).size {
+      any id in ids {
+        id < records.size and has_name_at(line, at, names.name(records, id))
+      }
+    }
+  }
+
   claim if succeeds and result is some(:test(id, tested)) {
     id < records.size and orders_test(line, names.name(records, id), tested)
   }
@@ -72,6 +80,7 @@ pub fn parse(line: Str, records: [Record]) -> Command? {
   claim if succeeds { (result is some(:pair(_, _, _))) == has_verb(line, "pair") }
   claim if succeeds { (result is some(:unpair(_))) == has_verb(line, "unpair") }
   claim if succeeds { (result is some(:test(_, _))) == has_verb(line, "test") }
+  claim if succeeds { (result is some(:sell(_))) == has_verb(line, "sell") }
   claim if succeeds { (result is some(:hatch)) == has_verb(line, "hatch") }
 
   words = line.split_in(separators).filter(word => not word.is_empty())
@@ -109,6 +118,14 @@ fn birds(typed: [Str], records: [Record]) -> List<Id> {
   claim if succeeds {
     every id in result {
       id < records.size and any name in typed { names.name(records, id).equals_no_case_ascii(name) }
+    }
+  }
+
+  claim if succeeds {
+    every name in typed {
+      any id in result {
+        id < records.size and names.name(records, id).equals_no_case_ascii(name)
+      }
     }
   }
 

@@ -8,7 +8,7 @@ import ./names { name }
 import ./pedigree
 import ./records { keeps_ancestry, keeps_results, only_adds_birds, only_adds_result }
 import ./screens
-import ./typed { has_name_at, has_verb, orders_pair, orders_sale, orders_test }
+import ./typed { has_name_at, has_verb, orders_pair, orders_sale, orders_test, words_of }
 
 pub type Reply = answer(Text) | refusal(Text) | silence | goodbye
 
@@ -25,6 +25,16 @@ pub fn respond(edit current: Game, line: Str) -> Reply uses nothing {
   // No bird leaves the loft unless the line is "sell", with that bird's name after it.
   claim every id in before.perches {
     current.loft.perches.has(id) or orders_sale(line, name(before.records, id))
+  }
+
+  // A sale that's accepted takes a bird off its perch for each name, and puts none on one.
+  claim if result is :answer(_) and has_verb(line, "sell") {
+    (every id in current.loft.perches { before.perches.has(id) })
+      and every at in 1..words_of(line).size {
+        any id in before.perches {
+          has_name_at(line, at, name(before.records, id)) and not current.loft.perches.has(id)
+        }
+      }
   }
 
   // A lab test is paid for, and records the one result that the line orders. No other command puts
@@ -101,6 +111,12 @@ fn carry_out(edit game: Game, command: Command) -> Text? {
   claim if command is not :hatch {
     every id in (old game.loft.records.size)..game.loft.records.size {
       game.loft.records[id].parents is none
+    }
+  }
+
+  claim if succeeds and command is :sell(ids) {
+    (every id in game.loft.perches { (old game.loft.perches).has(id) }) and every id in ids {
+      (old game.loft.perches).has(id) and not game.loft.perches.has(id)
     }
   }
 
