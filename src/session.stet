@@ -120,6 +120,11 @@ fn carry_out(edit game: Game, command: Command) -> Text? {
     }
   }
 
+  claim if succeeds and command is :test(id, gene) {
+    game.coins == old game.coins - 12
+      and only_adds_result(old game.loft.records, game.loft.records, id, gene)
+  }
+
   claim keeps_results(old game.loft.records, game.loft.records)
   claim if command is not :test(_, _) { only_adds_birds(old game.loft.records, game.loft.records) }
 
