@@ -8,7 +8,11 @@
 - Real pigeons have genes that a hen gets only from her sire. SPEC.md gives every chick a copy of
   each gene from each parent, so the game has no such genes.
 - Rule 7 says that no bird with a flaw is ever champion, but SPEC.md has the show score only what's
-  visible. So a flaw there is one that shows, and a champion may carry a hidden one.
+  visible. So a flaw there is one that shows, and a champion may carry a hidden one. Should such
+  a bird be barred? The judge would then have to use more than looks.
+- Should the studbook count cards? The first six birds hold just four copies of each fancy gene, so
+  with `--seed 4`, where two show a crest, the rest can't carry one. The game never tells the player
+  of that deal, so the studbook says `?`, and the lab charges for `test Alfie crest`.
 
 ## Rules that must always hold
 1. Every chick gets exactly one copy of each gene from each parent.

@@ -50,23 +50,27 @@ and putting those into words is only tested.
   themselves miss nothing is only tested.
 - No command removes a bird from the studbook or changes its parents, and a sale changes no record.
 - The loft never holds more than twelve birds, and none has two perches. No bird leaves unless your
-  line is `sell`, with its name after it. That no two birds share a name is only tested.
+  line is `sell`, with its name after it, and a sale that's accepted takes every bird that it names.
+  That no two birds share a name is only tested.
 - The show enters your best-looking bird, or the youngest of several, and scores it by its looks
   alone. It's champion if it shows all three feathers in full and no flaw, and never otherwise.
+  It may still carry a flaw that doesn't show.
 - On the map, the chance of a crossover between neighbors is above 0 and below a half. That chicks
   follow the map is only tested.
 - A refused command changes nothing.
 
 ## What's only tested
-- That a good line is accepted, and a bad one refused. The proofs say what an accepted line does,
-  and a game that refused every line would pass them. Random play is compared with a plain model
-  of the seasons, sales, pairs, prices and prizes.
+- That a good line is accepted, and a bad one refused: a game that refused every line would pass
+  the proofs. Random play is compared with a plain model of the seasons, sales, pairs, prices and
+  prizes.
+- That `buy` gets you the bird that was listed, that `show` holds the show and nothing else, and
+  every price and prize but the lab's fee.
 - That the studbook says "might", or withholds a star, only when the records really leave it open.
   It's compared with a search of every possibility, on random pedigrees of seven birds.
 - That no reply or price depends on a gene that you haven't seen. Each line of a random game is
   also given to a twin, whose birds have other genes that fit the same records.
-- The words and pictures. Printed charts and pages, with their evidence, are read back and compared
-  with the birds' real genes.
+- The words and pictures. Printed charts, pages, lab results and news are read back and compared
+  with the birds' real genes, and printed parents, prices and prizes with what really happened.
 - How often crossovers happen, that either copy of a gene is as likely to be passed on, how many
   copies it takes for a gene to show, which flaw lies beside which feather, and the judge's points.
   The proofs take the last three from the game's own tables.
@@ -83,4 +87,5 @@ bird's records, or if an index or a sum is out of range. No test has made that h
 In src/, `genes` is inheritance, and `loft` holds the birds and keeps their genomes private.
 `records` is what the player has observed, which is all that `studbook` and `show` are given. `game`
 adds the seasons and coins, `session` answers one line, and the rest read commands or draw screens.
-`typed` says what a line orders, for the claims alone. play.tests and model.tests play random games.
+`typed` says what a line orders, for the claims alone. play.tests, model.tests and replies.tests
+play random games.
