@@ -1,18 +1,7 @@
 # Notes
 
 ## Open questions
-- SPEC.md doesn't ask for a saved game, so there is none, and the program touches no file. The same
-  seed and the same commands replay a game.
-- SPEC.md doesn't say that the player can lose. Birds don't age and the years have no limit, so the
-  measure of a game is the year of its first champion.
-- Real pigeons have genes that a hen gets only from her sire. SPEC.md gives every chick a copy of
-  each gene from each parent, so the game has no such genes.
-- Rule 7 says that no bird with a flaw is ever champion, but SPEC.md has the show score only what's
-  visible. So a flaw there is one that shows, and a champion may carry a hidden one. Should such
-  a bird be barred? The judge would then have to use more than looks.
-- Should the studbook count cards? The first six birds hold just four copies of each fancy gene, so
-  with `--seed 4`, where two show a crest, the rest can't carry one. The game never tells the player
-  of that deal, so the studbook says `?`, and the lab charges for `test Alfie crest`.
+None.
 
 ## Rules that must always hold
 1. Every chick gets exactly one copy of each gene from each parent.
@@ -21,17 +10,25 @@
 4. Selling a bird never erases its ancestry.
 5. My loft never holds more than twelve birds, and no bird leaves it unless I sell it.
 6. Neighboring genes usually travel together, but a crossover can always part them.
-7. The show scores only what's visible, and no bird with a flaw is ever champion.
+7. The show scores only what's visible, and no bird that shows a flaw is ever champion. A champion
+   may carry a hidden one.
 8. A lab result that I paid for is never lost.
 9. A bird gets a star whenever the records make it sure to have a clean strand.
 10. Each pair raises just the number of chicks that I asked of it.
+11. What's called `sure` is always so, and what's called `never` never is, of the real bird and of
+    any chick that the pair could raise.
+12. Odds and forecasts use only what I have observed, and a sale changes none of the chances.
+13. Asking for odds or a forecast changes nothing, not even my later luck.
 
 ## Other rules
 - What's observed is each bird's sex, parents and looks, and the results of lab tests. The studbook
   also knows what the introduction says: in ordinary stock, which is the first six birds and the
   market's, a feather and its flaw are always on the same strand.
 - The first birds are three cocks and three hens. Each fancy gene is on a third of their strands,
-  and on three of the eight strands in each year's market, so no gene is ever lost for good.
+  and on three of the eight strands in each year's market, so no gene is ever lost for good. The
+  studbook doesn't count those cards.
+- No gene is sex-linked.
+- The player can't lose. Birds don't age, and the years have no limit.
 - A pair is a cock and a hen, however closely related, and lasts one spring. It can be asked for 1 to
   6 chicks, and raises 4 if no number was given. They can breed next year.
 - A pair is refused if the paired birds and their chicks alone would need more than twelve perches.
@@ -45,3 +42,22 @@
   strand they're on. It's refused, at no cost, if the studbook already knows the count.
 - Names are never reused, and may be typed in any case. After 78 birds they gain a number.
 - The end of the input ends the game, as `quit` does.
+- For each chromosome, the odds weigh every pair of strands that a bird might have, from its sire and
+  from its dam:
+  1. In ordinary stock, each strand independently has the feather with its flaw one time in three,
+     and, independently, any color one time in three.
+  2. A bred bird's strands come independently from its sire and its dam, by their pedigree odds and
+     the map's crossovers.
+  3. Each pair that the bird's studbook page now rules out is struck out, and the rest are scaled to
+     total one. These are its pedigree odds.
+  4. For each mate that it has had, each pair's weight is multiplied by the chance of the looks and
+     lab results of all their chicks together, given that pair and the mate's pedigree odds, and
+     they're scaled again. `odds` and `forecast` use these final odds, but step 2 doesn't.
+- In a forecast, the whole brood comes from the same parents' strands, whichever those are.
+- A chance is printed as the nearest whole percent, with a half going up. It's `never` or `sure` only
+  if it's exactly none or all, and anything else that would round to 0% or 100% is `<1%` or `>99%`.
+- A count is `never` just when the bird's page rules it out, and its clean strand is `sure` just when
+  it has the star.
+- `odds` and `forecast` are free, and work in either season. `odds` takes any bird, sold or not.
+  `forecast` refuses what `pair` does, in the same words, but ignores the season, pairs and room.
+- Their replies fit 80 columns, and come within a second in a game of 50 years and 400 birds.
