@@ -54,3 +54,12 @@ pub fn shortened(weights: [Nat]) -> List<Nat> {
 }
 
 pub fn times(weight: Nat, factor: u64) -> Nat { weight.mul(Nat.from_u64(factor)) }
+
+pub fn weighted_sum(weights: [Nat], factors: [u64]) -> Nat {
+  var total = Nat.zero()
+  for at, weight in weights {
+    if factors[at] > 0 and not weight.is_zero() { total = total.add(times(weight, factors[at])) }
+  }
+
+  total
+}

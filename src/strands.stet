@@ -18,6 +18,8 @@ claim every chromosome: Chromosome, gene: Gene {
     }
 }
 
+pub fn Chromosome.of_gene(gene: Gene) -> Chromosome { Chromosome.all[gene.chromosome - 1] }
+
 pub fn Chromosome.has(self, gene: Gene) -> Bool { gene.chromosome == @number }
 
 // One strand of one chromosome: 1 for the feather, plus 2 for the flaw, plus 4 for the color.
