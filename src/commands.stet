@@ -16,6 +16,7 @@ pub table Verb | usage: Str                | purpose: Text {
   hatch        | "hatch"                   | "end the spring, and meet the chicks"
   show         | "show"                    | "end the autumn, with your best bird at the show"
   book         | "book [NAME]"             | "open the studbook, at its index or at one bird"
+  odds         | "odds NAME"               | "estimate the chances of what a bird carries"
   test         | "test NAME GENE"          | "have the lab count a bird's copies, for {lab_fee} coins"
   market       | "market"                  | "see the ordinary birds for sale this year"
   buy          | "buy NUMBER"              | "buy one of them"
@@ -33,6 +34,7 @@ pub type Command =
   | show
   | index
   | page(Id)
+  | odds(Id)
   | test(Id, Gene)
   | market
   | buy(lot: Int)
@@ -97,6 +99,7 @@ pub fn parse(line: Str, records: [Record]) -> Command? {
     (:show, []) => :show
     (:book, []) => :index
     (:book, [name]) => :page(bird(name, records))
+    (:odds, [name]) => :odds(bird(name, records))
     (:test, [name, word]) => :test(bird(name, records), gene(word))
     (:market, []) => :market
     (:buy, [lot]) => :buy(lot.to_int() else fail Mistake.usage(verb))

@@ -5,6 +5,7 @@ import ./genes { Gene }
 import ./guide
 import ./loft { are_broods_of, pairs_without }
 import ./names { name }
+import ./odds_screens
 import ./pedigree
 import ./records { keeps_ancestry, keeps_results, only_adds_birds, only_adds_result }
 import ./screens
@@ -154,6 +155,7 @@ fn carry_out(edit game: Game, command: Command) -> Text? {
     }
     :index => pedigree.index(game.loft)
     :page(id) => pedigree.page(game.loft, id)
+    :odds(id) => odds_screens.bird(game.loft.records, id)
     :test(id, gene) => {
       before = copy game.loft.records
       copies = game.lab_test(id, gene)

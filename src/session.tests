@@ -68,7 +68,7 @@ pub fn random_line(current: Game, edit rng: random.Rng) -> Text {
   verb.name + match verb {
     :pair => " {one} {other} {rng.below(8)}"
     :sell => " {one} {other}"
-    :unpair | :book => " {one}"
+    :unpair | :book | :odds => " {one}"
     :test => " {one} {Gene.all[rng.below(Gene.all.size)].name}"
     :buy => " {rng.below(6)}"
     :loft | :hatch | :show | :market | :genes | :help | :quit => ""
