@@ -24,6 +24,11 @@ pub fn Chance.words(self) -> Text {
 // The weights of the cases in which something is so, and of those in which it isn't.
 pub data Tally { yes: Nat, no: Nat }
 
+// The two have to be independent.
+pub fn Tally.and_also(self, other: Tally) -> Tally {
+  Tally { yes: @yes.mul(other.yes), no: @yes.mul(other.no).add(@no.mul(other.yes.add(other.no))) }
+}
+
 pub fn Tally.chance(self) -> Chance {
   if @yes.is_zero() and @no.is_zero() { panic("the records are of real birds") }
   if @yes.is_zero() { return :impossible }
@@ -56,10 +61,12 @@ pub fn shortened(weights: [Nat]) -> List<Nat> {
 pub fn times(weight: Nat, factor: u64) -> Nat { weight.mul(Nat.from_u64(factor)) }
 
 pub fn weighted_sum(weights: [Nat], factors: [u64]) -> Nat {
-  var total = Nat.zero()
+  var sum = Nat.zero()
   for at, weight in weights {
-    if factors[at] > 0 and not weight.is_zero() { total = total.add(times(weight, factors[at])) }
+    if factors[at] > 0 and not weight.is_zero() { sum = sum.add(times(weight, factors[at])) }
   }
 
-  total
+  sum
 }
+
+pub fn total(weights: [Nat]) -> Nat { weighted_sum(weights, List.filled(weights.size, 1)) }

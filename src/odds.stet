@@ -159,7 +159,7 @@ fn matings(records: [Record], id: Id) -> List<Parents> {
 }
 
 // Chicks that can't be told apart on a chromosome, and the makeups that they might have.
-data Sighting { makeups: List<Makeup>, chicks: Size }
+pub data Sighting { makeups: List<Makeup>, chicks: Size }
 
 fn sightings(records: [Record], chromosome: Chromosome, parents: Parents) -> List<Sighting> {
   var found = List<Sighting>()
@@ -184,9 +184,9 @@ fn fits(record: Record, chromosome: Chromosome, makeup: Makeup) -> Bool {
   )
 }
 
-// Neither looks nor the lab can tell which parent a copy came from, so the bird can stand as the
-// sire, whichever it was.
-fn after_mating(own: [Nat], mate: [Nat], chromosome: Chromosome, seen: [Sighting]) -> Weights {
+// Multiplies each of a bird's weights by the chance of these chicks. The bird stands as their sire,
+// which suits a hen too, since nothing that's asked of a chick depends on which parent gave what.
+pub fn after_mating(own: [Nat], mate: [Nat], chromosome: Chromosome, seen: [Sighting]) -> Weights {
   List.filled_by(makeup_count, makeup => {
     if own[makeup].is_zero() { return Nat.zero() }
     own[makeup].mul(likelihood(chromosome, makeup, mate, seen))
