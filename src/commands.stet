@@ -8,21 +8,22 @@ import ./typed { has_name_at, has_verb, orders_pair, orders_sale, orders_test, w
 
 pub const usual_brood = 4
 
-pub table Verb | usage: Str                | purpose: Text {
-  loft         | "loft"                    | "list your birds, and what each might carry"
-  pair         | "pair NAME NAME [CHICKS]" | "pair a cock and a hen, for 1 to 6 chicks (usually 4)"
-  unpair       | "unpair NAME"             | "change your mind about a pair"
-  sell         | "sell NAME..."            | "sell birds, to make room for the chicks"
-  hatch        | "hatch"                   | "end the spring, and meet the chicks"
-  show         | "show"                    | "end the autumn, with your best bird at the show"
-  book         | "book [NAME]"             | "open the studbook, at its index or at one bird"
-  odds         | "odds NAME"               | "estimate the chances of what a bird carries"
-  test         | "test NAME GENE"          | "have the lab count a bird's copies, for {lab_fee} coins"
-  market       | "market"                  | "see the ordinary birds for sale this year"
-  buy          | "buy NUMBER"              | "buy one of them"
-  genes        | "genes"                   | "see the chromosome map, and what the judge wants"
-  help         | "help"                    | "print this list"
-  quit         | "quit"                    | "leave the game, which isn't saved"
+pub table Verb | usage: Str                      | purpose: Text {
+  loft         | "loft"                          | "list your birds, and what each might carry"
+  pair         | "pair NAME NAME [CHICKS]"       | "pair a cock and a hen, for 1 to 6 chicks (usually 4)"
+  unpair       | "unpair NAME"                   | "change your mind about a pair"
+  sell         | "sell NAME..."                  | "sell birds, to make room for the chicks"
+  hatch        | "hatch"                         | "end the spring, and meet the chicks"
+  show         | "show"                          | "end the autumn, with your best bird at the show"
+  book         | "book [NAME]"                   | "open the studbook, at its index or at one bird"
+  odds         | "odds NAME"                     | "estimate the chances of what a bird carries"
+  forecast     | "forecast NAME [NAME [CHICKS]]" | "estimate a pair's chicks, or compare a bird's mates"
+  test         | "test NAME GENE"                | "have the lab count a bird's copies, for {lab_fee} coins"
+  market       | "market"                        | "see the ordinary birds for sale this year"
+  buy          | "buy NUMBER"                    | "buy one of them"
+  genes        | "genes"                         | "see the chromosome map, and what the judge wants"
+  help         | "help"                          | "print this list"
+  quit         | "quit"                          | "leave the game, which isn't saved"
 }
 
 pub type Command =
@@ -35,6 +36,8 @@ pub type Command =
   | index
   | page(Id)
   | odds(Id)
+  | forecast(one: Id, other: Id, chicks: Brood)
+  | mates(Id)
   | test(Id, Gene)
   | market
   | buy(lot: Int)
@@ -100,6 +103,10 @@ pub fn parse(line: Str, records: [Record]) -> Command? {
     (:book, []) => :index
     (:book, [name]) => :page(bird(name, records))
     (:odds, [name]) => :odds(bird(name, records))
+    (:forecast, [name]) => :mates(bird(name, records))
+    (:forecast, [one, other]) => :forecast(bird(one, records), bird(other, records), usual_brood)
+    (:forecast, [one, other, chicks]) =>
+      :forecast(bird(one, records), bird(other, records), brood(chicks))
     (:test, [name, word]) => :test(bird(name, records), gene(word))
     (:market, []) => :market
     (:buy, [lot]) => :buy(lot.to_int() else fail Mistake.usage(verb))

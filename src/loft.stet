@@ -152,14 +152,28 @@ pub fn Loft.pair(edit self, one: Id, other: Id, chicks: Brood) -> Pair {
 
   @check_free(one)
   @check_free(other)
-  sex = @records[one].sex
-  if @records[other].sex == sex { fail Refusal.same_sex(sex) }
+  parents = @as_parents(one, other)
   if 2 * (@pairs.size + 1) + @expected_chicks() + chicks > perch_count { fail Refusal.overbooked }
 
-  (sire, dam) = if sex is :cock { (one, other) } else { (other, one) }
-  pair = Pair { parents: Parents { sire, dam }, chicks }
+  pair = Pair { parents, chicks }
   @pairs.push(pair)
   pair
+}
+
+// Fails unless the two are a perched cock and hen, in either order.
+pub fn Loft.as_parents(self, one: Id, other: Id) -> Parents {
+  @check_perched(one)
+  @check_perched(other)
+  sex = @records[one].sex
+  if @records[other].sex == sex { fail Refusal.same_sex(sex) }
+  (sire, dam) = if sex is :cock { (one, other) } else { (other, one) }
+  Parents { sire, dam }
+}
+
+// Returns the perched birds of the other sex, paired or not.
+pub fn Loft.possible_mates(self, id: Id) -> List<Id> {
+  @check_perched(id)
+  @perches.filter(other => @records[other].sex != @records[id].sex)
 }
 
 pub fn Loft.unpair(edit self, id: Id) -> Pair {

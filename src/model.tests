@@ -55,6 +55,12 @@ fn Model.obey(edit self, line: Str, game: Game, reply: Reply) -> Bool {
       if @couples.sum(couple => 2 + couple.chicks) + 2 + number > 12 { return false }
       @couples.push(Couple { sire, dam, chicks: number })
     }
+    "forecast" => {
+      if not birds.all(id => @perches.has(id)) { return false }
+      if birds is [one, other] {
+        return records[one].sex != records[other].sex and 1 <= number <= 6
+      }
+    }
     "unpair" => {
       at = @couples.find_where(couple => [couple.sire, couple.dam].has(birds[0])) else return false
       _ = @couples.remove(at)

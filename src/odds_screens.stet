@@ -1,9 +1,12 @@
 // Puts odds and forecasts into words.
 import unicode
+import ./forecast { Outcome, at_least_one, each_chick }
 import ./genes { Gene }
+import ./loft { Brood }
 import ./names { name }
 import ./odds { estimate }
-import ./records { Id, Record }
+import ./records { Id, Parents, Record }
+import ./screens { couple }
 import ./strands { Chromosome }
 
 pub fn bird(records: [Record], id: Id) -> Text {
@@ -16,6 +19,60 @@ pub fn bird(records: [Record], id: Id) -> Text {
   clean = Chromosome.all.map(on => "{on.feather.name} {own.of_clean_strand(on).words()}")
   titled("The genes of {name(records, id)}", rows) + "\nClean strand: {clean.join(", ")}"
 }
+
+pub fn brood(records: [Record], parents: Parents, chicks: Brood) -> Text {
+  [sire, dam] = estimate(records, [parents.sire, parents.dam]) else panic("each bird has its odds")
+  var rows: List<List<Text>> = [["Outcome", "Each chick", "At least one of {chicks}"]]
+  for outcome in outcomes() {
+    rows.push([
+      label(outcome),
+      each_chick(sire, dam, outcome).words(),
+      at_least_one(sire, dam, outcome, chicks).words(),
+    ])
+  }
+
+  titled("The chicks of {couple(records, parents)}", rows)
+}
+
+pub fn mates(records: [Record], id: Id, candidates: [Id]) -> Text {
+  is_cock = records[id].sex is :cock
+  if candidates.is_empty() {
+    return "There's no {if is_cock { "hen" } else { "cock" }} in the loft for {name(records, id)}."
+  }
+
+  estimates = estimate(records, [id] + candidates)
+  var rows: List<List<Text>> = [["Mate"] + goals().map(goal => capitalized(label(goal)))]
+  for at, mate in candidates {
+    (sire, dam) = if is_cock { (0, at + 1) } else { (at + 1, 0) }
+    chances = goals().map(goal => each_chick(estimates[sire], estimates[dam], goal).words())
+    rows.push([name(records, mate)] + chances)
+  }
+
+  titled("Each chick of {name(records, id)}", rows)
+}
+
+fn outcomes() -> List<Outcome> {
+  var looks = List<Outcome>()
+  for gene in Gene.all {
+    looks.push(:shows(gene, :full))
+    if gene.dominance is :partial { looks.push(:shows(gene, :half)) }
+  }
+
+  looks + goals()
+}
+
+fn goals() -> List<Outcome> { Chromosome.all.map(on => Outcome.clean(on)) + [:champion] }
+
+fn label(outcome: Outcome) -> Text {
+  match outcome {
+    :shows(gene, :half) => "half {gene.name}"
+    :shows(gene, _) => gene.name
+    :clean(chromosome) => "clean {chromosome.feather.name}"
+    :champion => "champion"
+  }
+}
+
+fn capitalized(text: Str) -> Text { text[..1].upper_ascii() + text[1..] }
 
 fn titled(subject: Str, rows: [List<Text>]) -> Text {
   "{subject}, as estimated from the studbook:\n{unicode.format_table(rows, []).trim_end()}"

@@ -22,8 +22,13 @@ pub proof fn charts_use_only_observations(one: Game, other: Game, earlier: [Reco
 
 pub fn coins(count: Int) -> Text { count.with_noun("coin", "coins") }
 
-pub fn help() -> Text {
-  Verb.all.map(verb => "  {verb.usage.pad_end(24)}{verb.purpose}").join("\n")
+pub fn help() -> Text { Verb.all.map(help_entry).join("\n") }
+
+const usage_width = 24
+
+fn help_entry(verb: Verb) -> Text {
+  if verb.usage.size < usage_width { return "  {verb.usage.pad_end(usage_width)}{verb.purpose}" }
+  "  {verb.usage}\n  {" ".repeat(usage_width)}{verb.purpose}"
 }
 
 // Follows every reply, in place of a prompt.

@@ -156,6 +156,9 @@ fn carry_out(edit game: Game, command: Command) -> Text? {
     :index => pedigree.index(game.loft)
     :page(id) => pedigree.page(game.loft, id)
     :odds(id) => odds_screens.bird(game.loft.records, id)
+    :forecast(one, other, chicks) =>
+      odds_screens.brood(game.loft.records, game.loft.as_parents(one, other), chicks)
+    :mates(id) => odds_screens.mates(game.loft.records, id, game.loft.possible_mates(id))
     :test(id, gene) => {
       before = copy game.loft.records
       copies = game.lab_test(id, gene)

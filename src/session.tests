@@ -67,6 +67,7 @@ pub fn random_line(current: Game, edit rng: random.Rng) -> Text {
   verb = if rng.below(3) == 0 { Verb.pair } else { Verb.all[rng.below(Verb.all.size)] }
   verb.name + match verb {
     :pair => " {one} {other} {rng.below(8)}"
+    :forecast => if rng.below(3) == 0 { " {one}" } else { " {one} {other} {rng.below(8)}" }
     :sell => " {one} {other}"
     :unpair | :book | :odds => " {one}"
     :test => " {one} {Gene.all[rng.below(Gene.all.size)].name}"
