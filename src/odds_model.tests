@@ -1,0 +1,245 @@
+// A plain model of the rule for odds in NOTES.md, in floats, which is compared with what the game
+// prints. It shares only the map and the studbook with the game.
+import random
+import ./game { Game }
+import ./genes { Gene, Genome, Strand }
+import ./helpers { strand }
+import ./names { name }
+import ./odds_screens { ask }
+import ./play { is_really_clean, next_line }
+import ./records { Id, Record }
+import ./session { respond }
+import ./studbook { deduce }
+
+const chromosomes: List<List<Gene>> = [
+  [:lace, :squint, :red],
+  [:muffs, :webbed, :pearl],
+  [:crest, :wry],
+]
+
+// The possible pairs of strands on one chromosome, with their chances. Other genes are left plain.
+type Spread = List<(Genome, F64)>
+
+fn scaled(spread: Spread) -> Spread {
+  sum = spread.sum(entry => entry.1)
+  spread.filter(entry => entry.1 > 0.0).map(entry => (entry.0, entry.1 / sum))
+}
+
+fn stock_strands(genes: [Gene]) -> Map<Strand, F64> {
+  var strands = Map<Strand, F64>()
+  for feather in 0..3 {
+    for color in 0..3 {
+      fancy = genes.filter(gene => if gene.kind is :color { color == 0 } else { feather == 0 })
+      strands.get_or_insert(strand(fancy), 0.0) += 1.0 / 9.0
+    }
+  }
+
+  strands
+}
+
+fn given_strands(genes: [Gene], parent: Spread) -> Map<Strand, F64> {
+  var strands = Map<Strand, F64>()
+  for (genome, weight) in parent {
+    for sides in 0..(1 << genes.size) {
+      var given = strand([]), chance = weight / 2.0
+      for at, gene in genes {
+        side = (sides >> at) & 1
+        given[Int(gene)] = [genome.from_sire, genome.from_dam][side][Int(gene)]
+        gap = gene.gap else continue
+        chance *= F64(if side == ((sides >> (at - 1)) & 1) { 100 - gap } else { gap }) / 100.0
+      }
+
+      strands.get_or_insert(given, 0.0) += chance
+    }
+  }
+
+  strands
+}
+
+fn paired(sires: Map<Strand, F64>, dams: Map<Strand, F64>) -> Spread {
+  var spread: Spread = []
+  for from_sire, one in sires {
+    for from_dam, other in dams { spread.push((Genome { from_sire, from_dam }, one * other)) }
+  }
+
+  spread
+}
+
+fn chicks_of(genes: [Gene], sire: Spread, dam: Spread) -> Spread {
+  paired(given_strands(genes, sire), given_strands(genes, dam))
+}
+
+fn pedigree_odds(records: [Record], genes: [Gene]) -> List<Spread> {
+  var all = List<Spread>()
+  for id, record in records {
+    var spread = match record.parents {
+      some(parents) => chicks_of(genes, all[parents.sire], all[parents.dam])
+      none => paired(stock_strands(genes), stock_strands(genes))
+    }
+
+    for gene in genes {
+      page = deduce(records, id, gene)
+      spread.retain(
+        ((genome, _)) => page.copies.least <= genome.at(gene).copies() <= page.copies.most
+          and page.from_sire != [studbook.Certainty.must, :cannot][genome.at(gene).from_sire]
+          and page.from_dam != [studbook.Certainty.must, :cannot][genome.at(gene).from_dam]
+      )
+    }
+
+    all.push(scaled(spread))
+  }
+
+  all
+}
+
+fn share(spread: Spread, is_so: fn(Genome) -> Bool) -> F64 {
+  spread.sum(((genome, weight)) => if is_so(genome) { weight } else { 0.0 })
+}
+
+fn is_seen_as(genome: Genome, record: Record, genes: [Gene]) -> Bool {
+  looks = genome.looks()
+  genes.all(
+    gene => looks.at(gene) == record.looks.at(gene)
+      and (record.tested(gene) else genome.at(gene).copies()) == genome.at(gene).copies()
+  )
+}
+
+fn final_odds(records: [Record], genes: [Gene], id: Id) -> Spread {
+  pedigree = pedigree_odds(records, genes)
+  var spread = copy pedigree[id]
+  for mate in 0..records.size {
+    brood = records.filter(
+      record => record.parents is some(of) and [(id, mate), (mate, id)].has((of.sire, of.dam))
+    )
+    if brood.is_empty() { continue }
+    for edit entry in spread {
+      own = entry.0
+      entry.1 *= pedigree[mate].sum(((other, weight)) => {
+        chicks = chicks_of(genes, [(own, 1.0)], [(other, 1.0)])
+        var chance = weight
+        for record in brood {
+          chance *= share(chicks, chick => is_seen_as(chick, record, genes))
+        }
+
+        chance
+      })
+    }
+  }
+
+  scaled(spread)
+}
+
+// Whether a chick has what a row of the forecast asks of one chromosome.
+fn suits(chick: Genome, genes: [Gene], row: Str) -> Bool {
+  if row == "champion" {
+    return chick.looks().at(genes[0]) == :full and chick.looks().at(genes[1]) == :plain
+  }
+
+  gene = genes.first_where(each_gene => row.ends_with(each_gene.name)) else return true
+  if row.starts_with("clean") { return is_really_clean(chick, gene) }
+  chick.looks().at(gene) == if row.starts_with("half") { :half } else { :full }
+}
+
+// Lists each chance that a chick might have, in millionths of a millionth, with the chance that the
+// parents' strands on this chromosome make it so.
+fn chances(genes: [Gene], sire: Spread, dam: Spread, row: Str) -> Map<Int, F64> {
+  var found = Map<Int, F64>()
+  for (cock, one) in sire {
+    for (hen, other) in dam {
+      chance =
+        share(chicks_of(genes, [(cock, 1.0)], [(hen, 1.0)]), chick => suits(chick, genes, row))
+      found.get_or_insert((chance * 1e12).round().to_int() else panic("a chance"), 0.0) += one
+        * other
+    }
+  }
+
+  found
+}
+
+// Floats can't tell `sure` from `>99%`, so this checks only the rounding.
+fn is_rounded(printed: Str, chance: F64) -> Bool {
+  percent = match printed {
+    "never" | "<1%" => 0
+    "sure" | ">99%" => 100
+    else => printed.trim_suffix("%").to_int() else return false
+  }
+
+  (F64(percent) - 100.0 * chance).abs() <= 0.5 + 1e-9
+}
+
+// The cells of a reply's rows, below its title and its headings.
+pub fn rows_of(reply: Str) -> List<List<Text>> {
+  reply.lines()[2..].map(
+    line => line.split_text("  ").filter(cell => not cell.is_blank()).map(cell => "{cell.trim()}")
+  )
+}
+
+pub fn clean_strands(odds: Str) -> List<Text> {
+  words = odds.lines()[10].words().list()
+  [3, 5, 7].map(at => "{words[at].trim_suffix(",")}")
+}
+
+pub fn random_game(seed: u32, edit rng: random.Rng) -> Game {
+  var game = Game.new(seed)
+  last_year = rng.below(9)
+  while game.year <= last_year { _ = respond(edit game, next_line(game, edit rng)) }
+  game
+}
+
+test "the printed odds are the model's" (seed: u32) {
+  var rng = random.new(seed)
+  game = random_game(seed, edit rng)
+  records = game.loft.records
+  for id in rng.sample(List.filled_by(records.size, at => at), 4) {
+    reply = ask(game, "odds {name(records, id)}")
+    for at, genes in chromosomes {
+      spread = final_odds(records, genes, id)
+      expect is_rounded(
+        clean_strands(reply)[at],
+        share(spread, bird => is_really_clean(bird, genes[0])),
+      )
+      for gene in genes {
+        for copies, cell in rows_of(reply)[Int(gene)][1..] {
+          expect is_rounded(cell, share(spread, bird => bird.at(gene).copies() == copies))
+        }
+      }
+    }
+  }
+}
+
+test "the printed forecasts are the model's" (seed: u32) {
+  var rng = random.new(seed)
+  game = random_game(seed, edit rng)
+  (records, birds) = (game.loft.records, rng.sample(game.loft.perches, 12))
+  cock = birds.first_where(id => records[id].sex is :cock) else return
+  hen = birds.first_where(id => records[id].sex is :hen) else return
+  brood = 1 + rng.below(6)
+  parents =
+    chromosomes.map(genes => (final_odds(records, genes, cock), final_odds(records, genes, hen)))
+  rows = rows_of(ask(game, "forecast {name(records, hen)} {name(records, cock)} {brood}"))
+  expect rows.size == 13
+  for row in rows {
+    var cases: List<(F64, F64)> = [(1.0, 1.0)]
+    for at, genes in chromosomes {
+      if row[0] != "champion" and not genes.any(gene => row[0].ends_with(gene.name)) { continue }
+      here = chances(genes, parents[at].0, parents[at].1, row[0])
+      cases = cases.flat_map(
+        ((chance, weight)) => here.map((more, by) => (chance * F64(more) / 1e12, weight * by))
+      )
+    }
+
+    expect is_rounded(row[1], cases.sum(((chance, weight)) => weight * chance))
+    expect is_rounded(
+      row[2],
+      cases.sum(((chance, weight)) => weight * (1.0 - (1.0 - chance).powi(brood))),
+    )
+  }
+
+  // Each bird's list of mates has the same chances for the other.
+  for (id, mate) in [(cock, hen), (hen, cock)] {
+    listed = rows_of(ask(game, "forecast {name(records, id)}"))
+    others = game.loft.perches.filter(other => records[other].sex == records[mate].sex)
+    expect listed.map(row => row[0]) == others.map(other => name(records, other))
+    expect listed.has([name(records, mate)] + rows[9..].map(row => row[1]))
+  }
+}
