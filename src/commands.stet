@@ -87,6 +87,10 @@ pub fn parse(line: Str, records: [Record]) -> Command? {
   claim if succeeds { (result is some(:test(_, _))) == has_verb(line, "test") }
   claim if succeeds { (result is some(:sell(_))) == has_verb(line, "sell") }
   claim if succeeds { (result is some(:hatch)) == has_verb(line, "hatch") }
+  claim if succeeds { (result is some(:odds(_))) == has_verb(line, "odds") }
+  claim if succeeds {
+    (result is some(:forecast(_, _, _) | :mates(_))) == has_verb(line, "forecast")
+  }
 
   words = line.split_in(separators).filter(word => not word.is_empty())
   prove words == words_of(line)

@@ -2,12 +2,28 @@
 import unicode
 import ./forecast { Outcome, at_least_one, each_chick }
 import ./genes { Gene }
-import ./loft { Brood }
+import ./loft { Brood, Loft, look_alike }
 import ./names { name }
 import ./odds { estimate }
 import ./records { Id, Parents, Record }
 import ./screens { couple }
 import ./strands { Chromosome }
+
+// No odds or forecast depends on a hidden gene.
+pub proof fn odds_use_only_observations(one: Loft, other: Loft, id: Id, mate: Id, chicks: Brood) {
+  require look_alike(one, other), id < one.records.size
+
+  claim bird(one.records, id) == bird(other.records, id)
+  claim if one.as_parents(id, mate) returns parents {
+    other.as_parents(id, mate) returns same
+      and brood(one.records, parents, chicks) == brood(other.records, same, chicks)
+  }
+
+  claim if one.possible_mates(id) returns candidates {
+    other.possible_mates(id) returns same
+      and mates(one.records, id, candidates) == mates(other.records, id, same)
+  }
+}
 
 pub fn bird(records: [Record], id: Id) -> Text {
   [own] = estimate(records, [id]) else panic("each bird has its odds")

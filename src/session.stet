@@ -19,6 +19,12 @@ pub fn respond(edit current: Game, line: Str) -> Reply uses nothing {
   // A command is carried out in full, or not at all.
   claim if result is not :answer(_) { identical(current, old current) }
 
+  // Asking for odds or a forecast changes nothing, not even the luck that's to come.
+  claim if has_verb(line, "odds") or has_verb(line, "forecast") { identical(current, old current) }
+
+  // A sale changes no record, and so no chance.
+  claim if has_verb(line, "sell") { current.loft.records == before.records }
+
   // No command erases a bird's ancestry, or a lab result.
   claim keeps_ancestry(before.records, current.loft.records)
   claim keeps_results(before.records, current.loft.records)
@@ -126,6 +132,8 @@ fn carry_out(edit game: Game, command: Command) -> Text? {
       and only_adds_result(old game.loft.records, game.loft.records, id, gene)
   }
 
+  claim if command is :odds(_) | :forecast(_, _, _) | :mates(_) { identical(game, old game) }
+  claim if command is :sell(_) { game.loft.records == old game.loft.records }
   claim keeps_results(old game.loft.records, game.loft.records)
   claim if command is not :test(_, _) { only_adds_birds(old game.loft.records, game.loft.records) }
 
