@@ -11,6 +11,15 @@ pub type Percent = Int where 0 <= it <= 100
 // to.
 pub type Chance = impossible | about(Percent) | certain
 
+// Whether the chance leaves room for the fact.
+pub spec fn admits(chance: Chance, fact: Bool) -> Bool {
+  if fact { chance is not :impossible } else { chance is not :certain }
+}
+
+pub spec fn has_weight(weights: [Nat], at: Int) -> Bool {
+  0 <= at < weights.size and weights[at].value() > 0
+}
+
 pub fn Chance.words(self) -> Text {
   match self {
     :impossible => "never"
@@ -26,10 +35,20 @@ pub data Tally { yes: Nat, no: Nat }
 
 // The two have to be independent.
 pub fn Tally.and_also(self, other: Tally) -> Tally {
-  Tally { yes: @yes.mul(other.yes), no: @yes.mul(other.no).add(@no.mul(other.yes.add(other.no))) }
+  claim if @yes.value() > 0 and other.yes.value() > 0 { result.yes.value() > 0 }
+  claim if @yes.value() > 0 and other.no.value() > 0 { result.no.value() > 0 }
+  claim if @no.value() > 0 and other.yes.value() + other.no.value() > 0 { result.no.value() > 0 }
+
+  Tally {
+    yes: product(@yes, other.yes),
+    no: product(@yes, other.no).add(product(@no, other.yes.add(other.no))),
+  }
 }
 
 pub fn Tally.chance(self) -> Chance {
+  claim (result is :impossible) == (@yes.value() == 0)
+  claim (result is :certain) == (@no.value() == 0)
+
   if @yes.is_zero() and @no.is_zero() { panic("the records are of real birds") }
   if @yes.is_zero() { return :impossible }
   if @no.is_zero() { return :certain }
@@ -52,15 +71,44 @@ pub fn nearest_percent(part: Nat, whole: Nat) -> Percent {
 
 // Scales the weights down together, so that even the lightest keeps `kept_bits` bits.
 pub fn shortened(weights: [Nat]) -> List<Nat> {
+  claim every at in 0..weights.size {
+    if has_weight(weights, at) { has_weight(result, at) }
+  }
+
   lengths = weights.map(weight => weight.bit_length()).filter(length => length > 0)
   shortest = lengths.min() else panic("something is possible")
   excess = max(shortest - kept_bits, 0)
-  weights.map(weight => weight.shr(excess))
+  weights.map(weight => without_low_bits(weight, excess))
 }
 
-pub fn times(weight: Nat, factor: u64) -> Nat { weight.mul(Nat.from_u64(factor)) }
+fn without_low_bits(weight: Nat, count: Size) -> Nat {
+  claim if count < big.bit_size(weight.value()) { result.value() > 0 }
+
+  proof long_is_large(weight.value(), count)
+  weight.shr(count)
+}
+
+proof fn long_is_large(number: Int, bits: Int) {
+  claim if 0 <= bits < big.bit_size(number) { big.power(2, bits) <= number }
+
+  if bits > 0 { long_is_large(number / 2, bits - 1) }
+}
+
+pub fn product(one: Nat, other: Nat) -> Nat {
+  claim if one.value() > 0 and other.value() > 0 { result.value() > 0 }
+
+  one.mul(other)
+}
+
+fn times(weight: Nat, factor: u64) -> Nat { product(weight, Nat.from_u64(factor)) }
 
 pub fn weighted_sum(weights: [Nat], factors: [u64]) -> Nat {
+  require factors.size == weights.size
+
+  claim every at in 0..weights.size {
+    if has_weight(weights, at) and factors[at] > 0 { result.value() > 0 }
+  }
+
   var sum = Nat.zero()
   for at, weight in weights {
     if factors[at] > 0 and not weight.is_zero() { sum = sum.add(times(weight, factors[at])) }
@@ -69,4 +117,10 @@ pub fn weighted_sum(weights: [Nat], factors: [u64]) -> Nat {
   sum
 }
 
-pub fn total(weights: [Nat]) -> Nat { weighted_sum(weights, List.filled(weights.size, 1)) }
+pub fn total(weights: [Nat]) -> Nat {
+  claim every at in 0..weights.size {
+    if has_weight(weights, at) { result.value() > 0 }
+  }
+
+  weighted_sum(weights, List.filled(weights.size, 1))
+}

@@ -1,11 +1,15 @@
 // The birds themselves: their perches, their pairs and their chicks. Their genomes are private to
 // this module, so the rest of the game has only the records to go on.
 import random { Rng }
-import ./genes { Copies, Gene, Genome, Looks, conceive, deal_ordinary, is_ordinary }
+import ./chance { admits }
+import ./forecast { Outcome, at_least_one, each_chick, has_outcome }
+import ./genes { Copies, Gene, Genome, Looks, conceive, deal_ordinary, inherits, is_ordinary }
+import ./odds { estimate }
 import ./records {
   Id, Parents, Record, Sex, explains, keeps_ancestry, keeps_results, only_adds_birds,
   only_adds_result,
 }
+import ./strands { Chromosome }
 import ./studbook
 
 pub const perch_count = 12
@@ -106,6 +110,43 @@ pub proof fn studbook_is_true(loft: Loft, id: Id, gene: Gene) {
 
   claim if studbook.deduce(loft.records, id, gene) returns finding {
     studbook.is_true_of(finding, loft.genomes[id].at(gene))
+  }
+}
+
+// Whatever the odds call certain or impossible is so of the bird's hidden genes.
+pub proof fn odds_are_true(loft: Loft, id: Id, gene: Gene, copies: Copies, on: Chromosome) {
+  require id < loft.records.size
+
+  spec real = loft.genomes[id]
+  claim if estimate(loft.records, [id]) returns found {
+    (if found[0].of_copies(gene, copies) returns said {
+      admits(said, real.at(gene).copies() == copies)
+    })
+      and if found[0].of_clean_strand(on) returns said {
+        admits(said, studbook.is_clean(real, on.feather))
+      }
+  }
+}
+
+// The same goes for a forecast, and any chick that two of the birds could raise.
+pub proof fn forecasts_are_true(
+  loft: Loft,
+  birds: [Id],
+  sire: Size,
+  dam: Size,
+  chick: Genome,
+  outcome: Outcome,
+  chicks: Brood,
+) {
+  require sire < birds.size, dam < birds.size, every id in birds { id < loft.records.size }
+  require inherits(chick, loft.genomes[birds[sire]], loft.genomes[birds[dam]])
+
+  spec fact = has_outcome(chick, outcome)
+  claim if estimate(loft.records, birds) returns found {
+    (if each_chick(found[sire], found[dam], outcome) returns said { admits(said, fact) })
+      and if at_least_one(found[sire], found[dam], outcome, chicks) returns said {
+        admits(said, fact)
+      }
   }
 }
 

@@ -3,7 +3,7 @@ import ./commands { Command, Mistake }
 import ./game { Game, pocket_money }
 import ./genes { Gene }
 import ./guide
-import ./loft { are_broods_of, pairs_without }
+import ./loft { are_broods_of, is_pair_of, pairs_without }
 import ./names { name }
 import ./odds_screens
 import ./pedigree
@@ -115,6 +115,17 @@ fn carry_out(edit game: Game, command: Command) -> Text? {
       and game.loft.pairs.is_empty()
   }
 
+  claim if succeeds and command is :pair(one, other, chicks) {
+    game.loft.pairs.last() is some(pair)
+      and game.loft.pairs == old game.loft.pairs + [pair]
+      and is_pair_of(pair, one, other, chicks)
+  }
+
+  claim if succeeds and command is :unpair(id) {
+    game.loft.pairs == pairs_without(old game.loft.pairs, id)
+  }
+
+  claim command is :pair(_, _, _) | :unpair(_) | :hatch or game.loft.pairs == old game.loft.pairs
   claim if command is not :hatch {
     every id in (old game.loft.records.size)..game.loft.records.size {
       game.loft.records[id].parents is none
