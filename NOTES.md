@@ -56,6 +56,7 @@ None.
 - In a forecast, the whole brood comes from the same parents' strands, whichever those are.
 - A chance is printed as the nearest whole percent, with a half going up. It's `never` or `sure` only
   if it's exactly none or all, and anything else that would round to 0% or 100% is `<1%` or `>99%`.
+- A chance that's short of a half percent by less than 2^-1024 percent may be rounded as that half.
 - A count is `never` just when the bird's page rules it out, and its clean strand is `sure` just when
   it has the star.
 - `odds` and `forecast` are free, and work in either season. `odds` takes any bird, sold or not.

@@ -27,10 +27,34 @@ Hugo is the lucky one. The star says that he has a strand with the crest, but no
 `genes` prints the chromosome map and the judge's points. `test` pays the lab to settle a `?`, and
 `market` and `buy` bring in fresh blood. `help` lists every command. The game isn't saved.
 
+## Odds and forecasts
+These are free, work in either season, and change nothing:
+
+    odds Alfie            # any bird's chance of 0, 1 or 2 copies, and of each clean strand
+    forecast Hugo Bess 6  # what each chick might be, and at least one of 6 (usually 4)
+    forecast Hugo         # clean strands and champions, with each possible mate
+
+After the year above, `forecast Hugo` prints:
+
+    Each chick of Hugo, as estimated from the studbook:
+    Mate   Clean lace  Clean muffs  Clean crest  Champion
+    Bess   5%          never        50%          never
+    Dot    8%          never        51%          never
+    Kitty  4%          never        52%          never
+    Mabel  8%          5%           52%          never
+
+`sure` and `never` mean just that, and anything short of them is at most `>99%` or at least `<1%`.
+**The percentages are estimates.** They come from a bird's ancestors, its studbook page and its own
+chicks, by the rule in NOTES.md. They leave out:
+- Inbreeding. A sire and a dam are weighed as if unrelated, though they may share an ancestor's strand.
+- What brothers, sisters, grandchicks and a mate's other broods make likelier. Those count only when
+  they settle something on a studbook page.
+- That the first birds and the market's are dealt a fixed number of each gene.
+
 ## What's proved
 These hold for every line that gets a reply. The proofs about sales, pairs, chicks and lab results
-start from the line that you typed. They all stop at the game's state and the studbook's findings,
-and putting those into words is only tested.
+start from the line that you typed. They all stop at the game's state, the studbook's findings and
+the chances, and putting those into words is only tested.
 - Every chick gets one copy of each gene from its sire and one from its dam, and a bird's genes
   never change.
 - A pair is the cock and the hen that your `pair` line names, and a bird has one mate at a time.
@@ -39,16 +63,21 @@ and putting those into words is only tested.
 - The records hold each bird's real looks, and no lab result but those that you ordered. A `test`
   line that's accepted costs 12 coins, and records the true count for just that bird and gene. No
   result is ever lost or changed.
-- The studbook's pages and the loft's chart depend on nothing hidden: two lofts with the same
-  records, perches and pairs print the same ones. That the other replies give nothing away is only
-  tested.
+- The studbook's pages, the loft's chart, odds and forecasts depend on nothing hidden: two lofts
+  with the same records, perches and pairs print the same ones. That the other replies give nothing
+  away is only tested.
 - Whatever the studbook deduces (a number of copies, the parent that a copy came from, a clean
   strand, a chart's `must` or `-`, a lost feather) is true of the bird, and of any other hidden
   genes that would fit the records.
 - A bird gets its star whenever the findings for a feather and its flaw leave no doubt of a clean
   strand, and the chart has a `?` only where they leave the count open. That the findings
   themselves miss nothing is only tested.
+- A chance that's found to be `sure` is always so, and one that's `never` never is, of the real bird
+  and of any chick that the pair could raise. The percentages are only tested, and so is printing
+  each chance in the right row, for the birds that you named.
+- An `odds` or `forecast` line changes nothing, not even your later luck.
 - No command removes a bird from the studbook or changes its parents, and a sale changes no record.
+  The chances are worked out from the records alone, so a sale changes none of those either.
 - The loft never holds more than twelve birds, and none has two perches. No bird leaves unless your
   line is `sell`, with its name after it, and a sale that's accepted takes every bird that it names.
   That no two birds share a name is only tested.
@@ -67,6 +96,9 @@ and putting those into words is only tested.
   every price and prize but the lab's fee.
 - That the studbook says "might", or withholds a star, only when the records really leave it open.
   It's compared with a search of every possibility, on random pedigrees of seven birds.
+- That odds and forecasts follow the rule in NOTES.md, and are rounded as it says. In random games
+  they're compared with a plain model, and each `never` and `sure` with the studbook.
+- That they come within a second in games of 400 birds.
 - That no reply or price depends on a gene that you haven't seen. Each line of a random game is
   also given to a twin, whose birds have other genes that fit the same records.
 - The words and pictures. Printed charts, pages, lab results and news are read back and compared
@@ -80,12 +112,14 @@ and putting those into words is only tested.
 - That the program doesn't crash or hang, in random play and in a game of 300 years.
 
 ## What's checked as it runs
-The program stops, rather than go on with a wrong answer, if the studbook finds that no genes fit a
-bird's records, or if an index or a sum is out of range. No test has made that happen in play.
+The program stops, rather than go on with a wrong answer, if the studbook or the odds find that no
+genes fit a bird's records, or if an index or a sum is out of range. No test has made that happen in
+play.
 
 ## The code
 In src/, `genes` is inheritance, and `loft` holds the birds and keeps their genomes private.
-`records` is what the player has observed, which is all that `studbook` and `show` are given. `game`
-adds the seasons and coins, `session` answers one line, and the rest read commands or draw screens.
-`typed` says what a line orders, for the claims alone. play.tests, model.tests and replies.tests
-play random games.
+`records` is what the player has observed, which is all that `studbook`, `odds` and `show` are given.
+`odds` weighs the `strands` that a bird might have, `forecast` combines two birds' odds, and `chance`
+does their arithmetic. `game` adds the seasons and coins, `session` answers one line, and the rest
+read commands or draw screens. `typed` says what a line orders, for the claims alone. play.tests,
+model.tests, replies.tests, odds_model.tests and certainties.tests play random games.
