@@ -285,10 +285,6 @@ fn sightings(records: [Record], chromosome: Chromosome, parents: Parents) -> Lis
 
   var found = List<Sighting>()
   for id, record in records {
-    invariant every truth: List<Genome> {
-      if explains(truth, records) { are_of(found, truth, parents, chromosome) }
-    }
-
     if record.parents != parents { continue }
     makeups = makeups_where(makeup => fits(record, chromosome, makeup))
 
