@@ -98,7 +98,7 @@ the chances, and putting those into words is only tested.
   It's compared with a search of every possibility, on random pedigrees of seven birds.
 - That odds and forecasts follow the rule in NOTES.md, and are rounded as it says. In random games
   they're compared with a plain model, and each `never` and `sure` with the studbook.
-- That they come within a second in games of 400 birds.
+- That they come within a second in games of 400 birds. With 1,800 birds they can take five.
 - That no reply or price depends on a gene that you haven't seen. Each line of a random game is
   also given to a twin, whose birds have other genes that fit the same records.
 - The words and pictures. Printed charts, pages, lab results and news are read back and compared
