@@ -1,7 +1,10 @@
 # Notes
 
 ## Open questions
-None.
+- What should the chart of odds print for a chance that only rounds to 0% or 100%? The ticket asks for
+  `-` and `must`, but the legend calls those "can't" and "carries it unseen". A bird with a 3% chance
+  of a flaw would be called free of it, against rule 3. So for now they're kept for exactly none and
+  all, a chance under 5% is `<5%`, and one of 95% or more is `>90%`.
 
 ## Rules that must always hold
 1. Every chick gets exactly one copy of each gene from each parent.
@@ -19,6 +22,7 @@ None.
     any chick that the pair could raise.
 12. Odds and forecasts use only what I have observed, and a sale changes none of the chances.
 13. Asking for odds or a forecast changes nothing, not even my later luck.
+14. In the chart of odds, every perched bird has one row, and the chances in that row are its own.
 
 ## Other rules
 - What's observed is each bird's sex, parents and looks, and the results of lab tests. The studbook
@@ -54,9 +58,16 @@ None.
      lab results of all their chicks together, given that pair and the mate's pedigree odds, and
      they're scaled again. `odds` and `forecast` use these final odds, but step 2 doesn't.
 - In a forecast, the whole brood comes from the same parents' strands, whichever those are.
-- A chance is printed as the nearest whole percent, with a half going up. It's `never` or `sure` only
-  if it's exactly none or all, and anything else that would round to 0% or 100% is `<1%` or `>99%`.
-- A chance that's short of a half percent by less than 2^-1024 percent may be rounded as that half.
+- `odds NAME` and `forecast` print a chance as the nearest whole percent, with a half going up. It's
+  `never` or `sure` only if it's exactly none or all, and anything else that would round to 0% or
+  100% is `<1%` or `>99%`.
+- `odds` with no name prints the loft's chart under a title, with its legend but no hints or pairs.
+  Each gene that doesn't show has the chance of at least one copy, by the same final odds. With no
+  birds, it says only that the loft is empty.
+- That chart rounds just once, to the nearest ten percent, with a half going up. It has `-` or `must`
+  only for exactly none or all, and anything else that would round to 0% or 100% is `<5%` or `>90%`.
+  As in `loft`, each column is as wide as its widest cell.
+- A chance that's short of a half by less than 2^-1024 percent may be rounded as that half.
 - A count is `never` just when the bird's page rules it out, and its clean strand is `sure` just when
   it has the star.
 - `odds` and `forecast` are free, and work in either season. `odds` takes any bird, sold or not.
