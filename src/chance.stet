@@ -7,6 +7,12 @@ import big { Nat }
 
 pub type Percent = Int where 0 <= it <= 100
 
+// What a chance is rounded to.
+pub table Rounding | percent: u64 {
+  ones             | 1
+  tens             | 10
+}
+
 // Something that's `about` 0% can still happen, and something that's `about` 100% can still fail
 // to.
 pub type Chance = impossible | about(Percent) | certain
@@ -45,14 +51,14 @@ pub fn Tally.and_also(self, other: Tally) -> Tally {
   }
 }
 
-pub fn Tally.chance(self) -> Chance {
+pub fn Tally.chance(self, rounding: Rounding = :ones) -> Chance {
   claim (result is :impossible) == (@yes.value() == 0)
   claim (result is :certain) == (@no.value() == 0)
 
   if @yes.is_zero() and @no.is_zero() { panic("the records are of real birds") }
   if @yes.is_zero() { return :impossible }
   if @no.is_zero() { return :certain }
-  :about(nearest_percent(@yes, @yes.add(@no)))
+  :about(nearest_percent(@yes, @yes.add(@no), rounding))
 }
 
 // Exact weights would double in length with each generation, so they're cut to this many bits.
@@ -63,10 +69,12 @@ const kept_bits = 2048
 const trusted_bits = 1024
 
 // A half goes up.
-pub fn nearest_percent(part: Nat, whole: Nat) -> Percent {
-  raised = times(part, 200).add(whole).add(whole.shr(trusted_bits))
-  division = raised.div_rem(times(whole, 2)) else panic("something is possible")
-  Percent(division.quotient.to_u64() else panic("a part is no more than the whole"))
+pub fn nearest_percent(part: Nat, whole: Nat, rounding: Rounding = :ones) -> Percent {
+  step = rounding.percent
+  raised = times(part, 200).add(times(whole, step)).add(whole.shr(trusted_bits))
+  division = raised.div_rem(times(whole, 2 * step)) else panic("something is possible")
+  steps = division.quotient.to_u64() else panic("a part is no more than the whole")
+  Percent(steps * step)
 }
 
 // Scales the weights down together, so that even the lightest keeps `kept_bits` bits.

@@ -30,3 +30,21 @@ test "once weights are shortened, a half still goes up, and a little less goes d
   less = shortened([unit, times(unit, 7).add(unit.shr(800))])
   expect words(less[0], less[1]) == "12%"
 }
+
+fn in_tens(yes: Nat, no: Nat) -> Chance { Tally { yes, no }.chance(:tens) }
+
+test "a chance is rounded just once to the nearest ten percent, with a half going up" {
+  (thousandths, percent) =
+    each((1, 0), (49, 0), (50, 10), (246, 20), (250, 30), (949, 90), (950, 100), (999, 100))
+  (yes, no) = (Nat.from_u64(u64(thousandths)), Nat.from_u64(u64(1000 - thousandths)))
+  expect in_tens(yes, no) == :about(percent)
+}
+
+test "once weights are shortened, 25% still goes up to 30%, and a little less goes down" {
+  unit = Nat.from_u64(3).pow(each(2000..2010))
+  half = shortened([unit, times(unit, 3)])
+  expect in_tens(half[0], half[1]) == :about(30)
+
+  less = shortened([unit, times(unit, 3).add(unit.shr(800))])
+  expect in_tens(less[0], less[1]) == :about(20)
+}

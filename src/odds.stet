@@ -1,7 +1,7 @@
 // Weighs the strands that a bird might have, by the four steps in NOTES.md. Like the studbook, it's
 // given the records, and never a genome.
 import big { Nat }
-import ./chance { Chance, Tally, admits, has_weight, product, shortened, weighted_sum }
+import ./chance { Chance, Rounding, Tally, admits, has_weight, product, shortened, weighted_sum }
 import ./genes { Copies, Gene, Genome, Genotype, inherits, is_ordinary }
 import ./records { Id, Parents, Record, agrees_with, explains }
 import ./strands {
@@ -37,6 +37,19 @@ pub fn Odds.of_copies(self, gene: Gene, copies: Copies) -> Chance {
   )
 }
 
+// The chance of at least one copy.
+pub fn Odds.of_carrying(self, gene: Gene, rounding: Rounding) -> Chance {
+  claim every genome: Genome {
+    if allow_for(self, genome) { admits(result, genome.at(gene).copies() > 0) }
+  }
+
+  chance_of(
+    @on(Chromosome.of_gene(gene)),
+    makeups_where(makeup => genotype(makeup, gene).copies() > 0),
+    rounding,
+  )
+}
+
 pub fn Odds.of_clean_strand(self, chromosome: Chromosome) -> Chance {
   claim every genome: Genome {
     if allow_for(self, genome) { admits(result, is_clean(genome, chromosome.feather)) }
@@ -45,7 +58,7 @@ pub fn Odds.of_clean_strand(self, chromosome: Chromosome) -> Chance {
   chance_of(@on(chromosome), makeups_where(has_clean_strand))
 }
 
-fn chance_of(weights: [Nat], makeups: [Makeup]) -> Chance {
+fn chance_of(weights: [Nat], makeups: [Makeup], rounding: Rounding = :ones) -> Chance {
   claim every makeup: Makeup {
     if has_weight(weights, makeup) { admits(result, makeups.has(makeup)) }
   }
@@ -62,7 +75,7 @@ fn chance_of(weights: [Nat], makeups: [Makeup]) -> Chance {
     1
   }))
 
-  Tally { yes, no }.chance()
+  Tally { yes, no }.chance(rounding)
 }
 
 // Returns each bird's odds. Asking for several at once saves weighing their ancestors again.

@@ -10,6 +10,13 @@ test "ordinary stock is weighed by its looks" {
   expect counts([stock([:lace, :squint])], 0, :lace) == "never 80% 20%"
 }
 
+test "a bird carries a gene if it has one copy or two" {
+  odds = estimate([stock([:lace, :squint])], [0])
+  expect odds[0].of_carrying(:lace, :tens) == :certain
+  expect odds[0].of_carrying(:red, :tens) == :about(50)
+  expect odds[0].of_carrying(:muffs, :tens) == :impossible
+}
+
 test "each blue chick of a red mate halves the odds of red, but no number of them rules it out" {
   (chicks, expected) = each((1, "67% 33% never"), (4, "94% 6% never"), (1200, ">99% <1% never"))
   (sire, dam) = each((0, 1), (1, 0))
