@@ -1,22 +1,34 @@
 // The chart of birds and genes, which sets what each bird shows beside what the studbook deduces.
+import ./chance { Percent }
 import ./genes { Gene, Genome, look }
 import ./names
+import ./odds { Odds, estimate }
 import ./records { Id, Record, explains }
 import ./show
 import ./studbook
 
-table Cell | text: Str {
-  shows    | "SHOWS"
-  half     | "HALF"
-  must     | "must"
-  might    | "?"
-  cannot   | "-"
+type Cell = shows | half | must | might | about(Percent) | cannot
+
+// A chance that only rounds to 0% or 100% isn't certain, so it never gets `-` or `must`.
+fn Cell.text(self) -> Text {
+  match self {
+    :shows => "SHOWS"
+    :half => "HALF"
+    :must => "must"
+    :might => "?"
+    :about(0) => "<5%"
+    :about(100) => ">90%"
+    :about(percent) => "{percent}%"
+    :cannot => "-"
+  }
 }
 
-pub const legend = """
-  SHOWS, HALF: you can see it   must: carries it unseen   ?: might   -: can't
-  *: sure to have a clean strand, with the feather but not its flaw
+pub fn legend(might: Str) -> Text {
   """
+    SHOWS, HALF: you can see it   must: carries it unseen   {might}: might   -: can't
+    *: sure to have a clean strand, with the feather but not its flaw
+    """
+}
 
 fn cell(records: [Record], id: Id, gene: Gene) -> Cell {
   require id < records.size
@@ -28,6 +40,7 @@ fn cell(records: [Record], id: Id, gene: Gene) -> Cell {
         :shows => look(gene.dominance, copies) == :full
         :half | :must => copies == 1
         :might => true
+        :about(_) => false
         :cannot => copies == 0
       }
     }
@@ -50,19 +63,38 @@ fn cell(records: [Record], id: Id, gene: Gene) -> Cell {
   }
 }
 
-fn cell_text(records: [Record], id: Id, gene: Gene) -> Text {
-  star = if studbook.has_clean_strand(records, id, gene) { "*" } else { "" }
-  "{cell(records, id, gene).text}{star}"
+fn estimated_cell(record: Record, own: Odds, gene: Gene) -> Cell {
+  match record.looks.at(gene) {
+    :full => :shows
+    :half => :half
+    :plain => match own.of_carrying(gene, :tens) {
+      :certain => :must
+      :about(percent) => :about(percent)
+      :impossible => :cannot
+    }
+  }
 }
 
 pub fn draw(records: [Record], birds: [Id]) -> Text {
+  draw_cells(records, birds, (at, gene) => cell(records, birds[at], gene))
+}
+
+// The same chart, with a chance in place of each question mark.
+pub fn draw_odds(records: [Record], birds: [Id]) -> Text {
+  estimates = estimate(records, birds)
+  draw_cells(records, birds, (at, gene) => estimated_cell(records[birds[at]], estimates[at], gene))
+}
+
+// `cell_for` is given a position in `birds`.
+fn draw_cells(records: [Record], birds: [Id], cell_for: fn(Size, Gene) -> Cell) -> Text {
   var rows: List<List<Text>> = [row(["Name", "Sex", "Pts"], gene => gene.name)]
-  for id in birds {
+  for at, id in birds {
     record = records[id]
     score = "{show.score(record.looks)}".pad_start(3)
-    rows.push(
-      row([names.name(records, id), record.sex.name, score], gene => cell_text(records, id, gene))
-    )
+    rows.push(row([names.name(records, id), record.sex.name, score], gene => {
+      star = if studbook.has_clean_strand(records, id, gene) { "*" } else { "" }
+      "{cell_for(at, gene).text()}{star}"
+    }))
   }
 
   line_up(rows)
