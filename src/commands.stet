@@ -16,7 +16,7 @@ pub table Verb | usage: Str                      | purpose: Text {
   hatch        | "hatch"                         | "end the spring, and meet the chicks"
   show         | "show"                          | "end the autumn, with your best bird at the show"
   book         | "book [NAME]"                   | "open the studbook, at its index or at one bird"
-  odds         | "odds NAME"                     | "estimate the chances of what a bird carries"
+  odds         | "odds [NAME]"                   | "estimate what one bird carries, or the whole loft"
   forecast     | "forecast NAME [NAME [CHICKS]]" | "estimate a pair's chicks, or compare a bird's mates"
   test         | "test NAME GENE"                | "have the lab count a bird's copies, for {lab_fee} coins"
   market       | "market"                        | "see the ordinary birds for sale this year"
@@ -35,6 +35,7 @@ pub type Command =
   | show
   | index
   | page(Id)
+  | loft_odds
   | odds(Id)
   | forecast(one: Id, other: Id, chicks: Brood)
   | mates(Id)
@@ -87,7 +88,10 @@ pub fn parse(line: Str, records: [Record]) -> Command? {
   claim if succeeds { (result is some(:test(_, _))) == has_verb(line, "test") }
   claim if succeeds { (result is some(:sell(_))) == has_verb(line, "sell") }
   claim if succeeds { (result is some(:hatch)) == has_verb(line, "hatch") }
-  claim if succeeds { (result is some(:odds(_))) == has_verb(line, "odds") }
+  claim if succeeds {
+    (result is some(:loft_odds | :odds(_))) == has_verb(line, "odds")
+  }
+
   claim if succeeds {
     (result is some(:forecast(_, _, _) | :mates(_))) == has_verb(line, "forecast")
   }
@@ -106,6 +110,7 @@ pub fn parse(line: Str, records: [Record]) -> Command? {
     (:show, []) => :show
     (:book, []) => :index
     (:book, [name]) => :page(bird(name, records))
+    (:odds, []) => :loft_odds
     (:odds, [name]) => :odds(bird(name, records))
     (:forecast, [name]) => :mates(bird(name, records))
     (:forecast, [one, other]) => :forecast(bird(one, records), bird(other, records), usual_brood)

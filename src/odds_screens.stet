@@ -1,18 +1,20 @@
 // Puts odds and forecasts into words.
 import unicode
+import ./chart
 import ./forecast { Outcome, at_least_one, each_chick }
 import ./genes { Gene }
 import ./loft { Brood, Loft, look_alike }
 import ./names { name }
 import ./odds { estimate }
 import ./records { Id, Parents, Record }
-import ./screens { couple }
+import ./screens { couple, empty_loft }
 import ./strands { Chromosome }
 
 // No odds or forecast depends on a hidden gene.
 pub proof fn odds_use_only_observations(one: Loft, other: Loft, id: Id, mate: Id, chicks: Brood) {
   require look_alike(one, other), id < one.records.size
 
+  claim perches(one.records, one.perches) == perches(other.records, other.perches)
   claim bird(one.records, id) == bird(other.records, id)
   claim if one.as_parents(id, mate) returns parents {
     other.as_parents(id, mate) returns same
@@ -23,6 +25,11 @@ pub proof fn odds_use_only_observations(one: Loft, other: Loft, id: Id, mate: Id
     other.possible_mates(id) returns same
       and mates(one.records, id, candidates) == mates(other.records, id, same)
   }
+}
+
+pub fn perches(records: [Record], birds: [Id]) -> Text {
+  if birds.is_empty() { return empty_loft }
+  "{title("Your loft")}\n{chart.draw_odds(records, birds)}\n{chart.legend("%")}"
 }
 
 pub fn bird(records: [Record], id: Id) -> Text {
@@ -90,6 +97,8 @@ fn label(outcome: Outcome) -> Text {
 
 fn capitalized(text: Str) -> Text { text[..1].upper_ascii() + text[1..] }
 
+fn title(subject: Str) -> Text { "{subject}, as estimated from the studbook:" }
+
 fn titled(subject: Str, rows: [List<Text>]) -> Text {
-  "{subject}, as estimated from the studbook:\n{unicode.format_table(rows, []).trim_end()}"
+  "{title(subject)}\n{unicode.format_table(rows, []).trim_end()}"
 }

@@ -308,7 +308,7 @@ test "the forecast of a champion, in the fourth year" {
 
 test "a forecast is refused in the words that a pair is" {
   var game = Game.new(3)
-  expect ask(game, "odds") == "Type it like this: odds NAME"
+  expect ask(game, "odds Alfie Bess") == "Type it like this: odds [NAME]"
   expect ask(game, "odds Zed") == "No bird is called \"Zed\"."
   expect ask(game, "forecast") == "Type it like this: forecast NAME [NAME [CHICKS]]"
   expect ask(game, "forecast Alfie Bess 4 4") == "Type it like this: forecast NAME [NAME [CHICKS]]"
@@ -319,4 +319,181 @@ test "a forecast is refused in the words that a pair is" {
   expect ask(game, "forecast Alfie Bess") == "Bess has been sold."
   expect ask(game, "forecast Bess") == "Bess has been sold."
   expect ask(game, "forecast Alfie") == "There's no hen in the loft for Alfie."
+}
+
+test "the odds of the first loft" {
+  game = Game.new(3)
+  expect ask(game, "odds") == """
+    Your loft, as estimated from the studbook:
+    Name   Sex  Pts | lace  squint red   | muffs webbed pearl | crest wry
+    Alfie  cock  45 | -     -      50%   | -     -      50%   | 50%   50%
+    Bess   hen   56 | SHOWS SHOWS  SHOWS | -     -      50%   | SHOWS SHOWS
+    Cedric cock  49 | -     -      50%   | HALF  must   50%   | 50%   50%
+    Dot    hen   51 | SHOWS SHOWS  50%   | SHOWS SHOWS  50%   | 50%   50%
+    Edgar  cock  52 | SHOWS SHOWS  50%   | HALF  must   50%   | 50%   50%
+    Flora  hen   45 | -     -      50%   | -     -      50%   | 50%   50%
+    SHOWS, HALF: you can see it   must: carries it unseen   %: might   -: can't
+    *: sure to have a clean strand, with the feather but not its flaw
+    """
+}
+
+test "the loft's odds leave out the pairs, work in autumn, and leave the loft's chart as it was" {
+  var game = Game.new(3)
+  play(edit game, ["pair Alfie Bess", "pair Cedric Dot", "sell Edgar Flora"])
+  expect ask(game, "ODDS") == """
+    Your loft, as estimated from the studbook:
+    Name   Sex  Pts | lace  squint red   | muffs webbed pearl | crest wry
+    Alfie  cock  45 | -     -      50%   | -     -      50%   | 50%   50%
+    Bess   hen   56 | SHOWS SHOWS  SHOWS | -     -      50%   | SHOWS SHOWS
+    Cedric cock  49 | -     -      50%   | HALF  must   50%   | 50%   50%
+    Dot    hen   51 | SHOWS SHOWS  50%   | SHOWS SHOWS  50%   | 50%   50%
+    SHOWS, HALF: you can see it   must: carries it unseen   %: might   -: can't
+    *: sure to have a clean strand, with the feather but not its flaw
+    """
+  play(edit game, ["hatch"])
+  expect ask(game, "odds") == """
+    Your loft, as estimated from the studbook:
+    Name   Sex  Pts | lace  squint red   | muffs webbed pearl | crest  wry
+    Alfie  cock  45 | -     -      10%   | -     -      40%   | must   must
+    Bess   hen   56 | SHOWS SHOWS  SHOWS | -     -      40%   | SHOWS  SHOWS
+    Cedric cock  49 | -     -      40%   | HALF  must   40%   | 40%    40%
+    Dot    hen   51 | SHOWS SHOWS  40%   | SHOWS SHOWS  40%   | 40%    40%
+    Gus    cock  51 | SHOWS SHOWS  must  | -     -      40%   | SHOWS  SHOWS
+    Hugo   cock  63 | SHOWS SHOWS  must  | -     -      40%   | SHOWS* must
+    Ivor   cock  48 | SHOWS SHOWS  must  | -     -      40%   | must   must
+    Jasper cock  51 | SHOWS SHOWS  must  | -     -      40%   | SHOWS  SHOWS
+    Kitty  hen   48 | -     -      40%   | SHOWS SHOWS  40%   | 40%    40%
+    Lionel cock  51 | SHOWS SHOWS  40%   | SHOWS SHOWS  40%   | 40%    40%
+    Mabel  hen   52 | SHOWS SHOWS  40%   | HALF  must   40%   | 40%    40%
+    Ned    cock  52 | SHOWS SHOWS  40%   | HALF  must   40%   | 40%    40%
+    SHOWS, HALF: you can see it   must: carries it unseen   %: might   -: can't
+    *: sure to have a clean strand, with the feather but not its flaw
+    """
+  expect ask(game, "loft") == """
+    Name   Sex  Pts | lace  squint red   | muffs webbed pearl | crest  wry
+    Alfie  cock  45 | -     -      ?     | -     -      ?     | must   must
+    Bess   hen   56 | SHOWS SHOWS  SHOWS | -     -      ?     | SHOWS  SHOWS
+    Cedric cock  49 | -     -      ?     | HALF  must   ?     | ?      ?
+    Dot    hen   51 | SHOWS SHOWS  ?     | SHOWS SHOWS  ?     | ?      ?
+    Gus    cock  51 | SHOWS SHOWS  must  | -     -      ?     | SHOWS  SHOWS
+    Hugo   cock  63 | SHOWS SHOWS  must  | -     -      ?     | SHOWS* must
+    Ivor   cock  48 | SHOWS SHOWS  must  | -     -      ?     | must   must
+    Jasper cock  51 | SHOWS SHOWS  must  | -     -      ?     | SHOWS  SHOWS
+    Kitty  hen   48 | -     -      ?     | SHOWS SHOWS  ?     | ?      ?
+    Lionel cock  51 | SHOWS SHOWS  ?     | SHOWS SHOWS  ?     | ?      ?
+    Mabel  hen   52 | SHOWS SHOWS  ?     | HALF  must   ?     | ?      ?
+    Ned    cock  52 | SHOWS SHOWS  ?     | HALF  must   ?     | ?      ?
+    SHOWS, HALF: you can see it   must: carries it unseen   ?: might   -: can't
+    *: sure to have a clean strand, with the feather but not its flaw
+    """
+}
+
+test "a lab test changes the loft's odds, and a sale only takes rows away" {
+  var game = Game.new(3)
+  play(edit game, ["pair Alfie Bess", "pair Cedric Dot", "sell Edgar Flora", "hatch"])
+  play(edit game, ["test Dot crest"])
+  expect ask(game, "odds") == """
+    Your loft, as estimated from the studbook:
+    Name   Sex  Pts | lace  squint red   | muffs webbed pearl | crest  wry
+    Alfie  cock  45 | -     -      10%   | -     -      40%   | must   must
+    Bess   hen   56 | SHOWS SHOWS  SHOWS | -     -      40%   | SHOWS  SHOWS
+    Cedric cock  49 | -     -      40%   | HALF  must   40%   | 50%    50%
+    Dot    hen   51 | SHOWS SHOWS  40%   | SHOWS SHOWS  40%   | -      -
+    Gus    cock  51 | SHOWS SHOWS  must  | -     -      40%   | SHOWS  SHOWS
+    Hugo   cock  63 | SHOWS SHOWS  must  | -     -      40%   | SHOWS* must
+    Ivor   cock  48 | SHOWS SHOWS  must  | -     -      40%   | must   must
+    Jasper cock  51 | SHOWS SHOWS  must  | -     -      40%   | SHOWS  SHOWS
+    Kitty  hen   48 | -     -      40%   | SHOWS SHOWS  40%   | 30%    30%
+    Lionel cock  51 | SHOWS SHOWS  40%   | SHOWS SHOWS  40%   | 30%    30%
+    Mabel  hen   52 | SHOWS SHOWS  40%   | HALF  must   40%   | 30%    30%
+    Ned    cock  52 | SHOWS SHOWS  40%   | HALF  must   40%   | 30%    30%
+    SHOWS, HALF: you can see it   must: carries it unseen   %: might   -: can't
+    *: sure to have a clean strand, with the feather but not its flaw
+    """
+  play(edit game, ["sell Dot Cedric Gus Ivor"])
+  expect ask(game, "odds") == """
+    Your loft, as estimated from the studbook:
+    Name   Sex  Pts | lace  squint red   | muffs webbed pearl | crest  wry
+    Alfie  cock  45 | -     -      10%   | -     -      40%   | must   must
+    Bess   hen   56 | SHOWS SHOWS  SHOWS | -     -      40%   | SHOWS  SHOWS
+    Hugo   cock  63 | SHOWS SHOWS  must  | -     -      40%   | SHOWS* must
+    Jasper cock  51 | SHOWS SHOWS  must  | -     -      40%   | SHOWS  SHOWS
+    Kitty  hen   48 | -     -      40%   | SHOWS SHOWS  40%   | 30%    30%
+    Lionel cock  51 | SHOWS SHOWS  40%   | SHOWS SHOWS  40%   | 30%    30%
+    Mabel  hen   52 | SHOWS SHOWS  40%   | HALF  must   40%   | 30%    30%
+    Ned    cock  52 | SHOWS SHOWS  40%   | HALF  must   40%   | 30%    30%
+    SHOWS, HALF: you can see it   must: carries it unseen   %: might   -: can't
+    *: sure to have a clean strand, with the feather but not its flaw
+    """
+}
+
+test "exactly 25% is charted as 30%" {
+  var game = Game.new(4)
+  play(edit game, ["test Alfie crest", "pair Alfie Flora 2", "hatch"])
+  expect ask(game, "odds") == """
+    Your loft, as estimated from the studbook:
+    Name   Sex  Pts | lace  squint red   | muffs webbed pearl | crest wry
+    Alfie  cock  50 | -     -      SHOWS | -     -      40%   | -     -
+    Bess   hen   51 | SHOWS SHOWS  50%   | -     -      50%   | SHOWS SHOWS
+    Cedric cock  49 | -     -      50%   | HALF  must   50%   | 50%   50%
+    Dot    hen   52 | SHOWS SHOWS  50%   | HALF  must   50%   | 50%   50%
+    Edgar  cock  48 | -     -      50%   | -     -      50%   | SHOWS SHOWS
+    Flora  hen   51 | SHOWS SHOWS  20%   | SHOWS SHOWS  40%   | 50%   50%
+    Gus    cock  49 | -     -      must  | HALF  must   40%   | 30%   30%
+    Hugo   cock  52 | SHOWS SHOWS  must  | HALF  must   40%   | 30%   30%
+    SHOWS, HALF: you can see it   must: carries it unseen   %: might   -: can't
+    *: sure to have a clean strand, with the feather but not its flaw
+    """
+}
+
+test "Lottie's wry is rounded just once, to 20%, though her own odds say 25%" {
+  var game = Game.new(13)
+  play(edit game, ["pair Edgar Flora 3", "pair Cedric Dot 3", "hatch", "show"])
+  play(edit game, ["pair Jasper Lottie 3", "pair Ivor Kitty 3"])
+  play(edit game, ["sell Alfie Bess Cedric Dot Edgar Flora", "hatch"])
+  expect ask(game, "odds") == """
+    Your loft, as estimated from the studbook:
+    Name   Sex  Pts | lace  squint red   | muffs  webbed pearl | crest  wry
+    Gus    cock  48 | SHOWS SHOWS  40%   | -      10%    40%   | 40%    40%
+    Hugo   cock  45 | -     -      40%   | -      10%    40%   | 40%    40%
+    Ivor   cock  49 | -     -      30%   | HALF   must   20%   | 10%    10%
+    Jasper cock  64 | -     -      must  | HALF   10%    must  | SHOWS* 90%
+    Kitty  hen   51 | -     -      60%   | SHOWS  SHOWS  must  | SHOWS  SHOWS
+    Lottie hen   41 | -     SHOWS  SHOWS | SHOWS  SHOWS  must  | 20%    20%
+    Mabel  hen   53 | -     SHOWS  must  | SHOWS* must   SHOWS | must   50%
+    Nell   hen   53 | -     SHOWS  SHOWS | SHOWS* must   70%   | must   50%
+    Olive  hen   70 | -     -      SHOWS | SHOWS* must   SHOWS | must   50%
+    Percy  cock  48 | -     -      40%   | SHOWS  SHOWS  60%   | must   must
+    Quill  cock  48 | -     -      40%   | SHOWS  SHOWS  60%   | must   must
+    Rufus  cock  48 | -     -      40%   | SHOWS  SHOWS  60%   | must   must
+    SHOWS, HALF: you can see it   must: carries it unseen   %: might   -: can't
+    *: sure to have a clean strand, with the feather but not its flaw
+    """
+  expect ask(game, "odds Lottie") == """
+    The genes of Lottie, as estimated from the studbook:
+    Gene    No copy  One copy  Two copies
+    lace    sure     never     never
+    squint  never    sure      never
+    red     never    never     sure
+    muffs   never    never     sure
+    webbed  never    never     sure
+    pearl   never    sure      never
+    crest   82%      18%       never
+    wry     75%      25%       never
+    Clean strand: lace never, muffs never, crest 3%
+    """
+}
+
+test "the odds of an empty loft, and of one bird with no hints" {
+  var game = Game.new(3)
+  play(edit game, ["sell Alfie Bess Cedric Dot Edgar Flora"])
+  expect ask(game, "odds") == "The loft is empty."
+  play(edit game, ["buy 1"])
+  expect ask(game, "odds") == """
+    Your loft, as estimated from the studbook:
+    Name Sex  Pts | lace  squint red   | muffs webbed pearl | crest wry
+    Gus  cock  60 | SHOWS SHOWS  SHOWS | HALF  must   50%   | SHOWS SHOWS
+    SHOWS, HALF: you can see it   must: carries it unseen   %: might   -: can't
+    *: sure to have a clean strand, with the feather but not its flaw
+    """
 }

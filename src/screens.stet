@@ -72,9 +72,11 @@ fn dead_end(records: [Record], birds: [Id], gene: Gene) -> Text? {
   }
 }
 
+pub const empty_loft = "The loft is empty."
+
 pub fn perches(game: Game) -> Text {
   records = game.loft.records
-  if game.loft.perches.is_empty() { return "The loft is empty." }
+  if game.loft.perches.is_empty() { return empty_loft }
   var lines: List<Text> = [chart.draw(records, game.loft.perches), chart.legend("?")]
   lines.append(Gene.all.filter_map(gene => dead_end(records, game.loft.perches, gene)))
   for pair in game.loft.pairs { lines.push(paired(records, pair)) }

@@ -27,7 +27,7 @@ test "a market bird that shows many genes still fits on one line" {
 
 test "help gives a long usage its own line" {
   expect help().contains("""
-      odds NAME               estimate the chances of what a bird carries
+      odds [NAME]             estimate what one bird carries, or the whole loft
       forecast NAME [NAME [CHICKS]]
                               estimate a pair's chicks, or compare a bird's mates
     """)

@@ -143,7 +143,10 @@ fn carry_out(edit game: Game, command: Command) -> Text? {
       and only_adds_result(old game.loft.records, game.loft.records, id, gene)
   }
 
-  claim if command is :odds(_) | :forecast(_, _, _) | :mates(_) { identical(game, old game) }
+  claim if command is :loft_odds | :odds(_) | :forecast(_, _, _) | :mates(_) {
+    identical(game, old game)
+  }
+
   claim if command is :sell(_) { game.loft.records == old game.loft.records }
   claim keeps_results(old game.loft.records, game.loft.records)
   claim if command is not :test(_, _) { only_adds_birds(old game.loft.records, game.loft.records) }
@@ -174,6 +177,7 @@ fn carry_out(edit game: Game, command: Command) -> Text? {
     }
     :index => pedigree.index(game.loft)
     :page(id) => pedigree.page(game.loft, id)
+    :loft_odds => odds_screens.perches(game.loft.records, game.loft.perches)
     :odds(id) => odds_screens.bird(game.loft.records, id)
     :forecast(one, other, chicks) =>
       odds_screens.brood(game.loft.records, game.loft.as_parents(one, other), chicks)
