@@ -4,7 +4,7 @@ import ./genes { Gene, Genome, neighbor }
 import ./helpers { genome }
 import ./loft { true_genome }
 import ./names { name }
-import ./odds_model { clean_strands, random_game, rows_of }
+import ./odds_model { chart_cells, clean_strands, random_game, rows_of }
 import ./odds_screens { ask }
 import ./play { is_really_clean }
 import ./session { respond }
@@ -32,6 +32,24 @@ test "a bird's certainties are true, and are just the studbook's" (seed: u32) {
       expect (cell == "sure") == has_clean_strand(records, id, feathers[at])
     }
   }
+}
+
+// play.tests compares the loft's chart with the real genes.
+test "the loft's odds are its chart, with a chance for each question mark and no other change" (
+  seed: u32,
+) {
+  var rng = random.new(seed)
+  game = random_game(seed, edit rng)
+  if game.loft.perches.is_empty() { return }
+  (chart, odds) = (ask(game, "loft"), ask(game, "odds"))
+  for at in 0..=game.loft.perches.size {
+    cells = chart_cells(odds.lines()[at + 1])
+    expect cells.map(cell => if cell.ends_with("%") { "?" } else { cell })
+      == chart_cells(chart.lines()[at])
+  }
+
+  // Every other chance fits under the shortest heading, so the spacing is the same.
+  if not odds.contains(">90%") { expect odds.lines()[1] == chart.lines()[0] }
 }
 
 // Every way that a chick could get this gene and its neighbor. Its other genes are left plain.

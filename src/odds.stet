@@ -254,8 +254,8 @@ fn final_odds(records: [Record], chromosome: Chromosome, pedigree: [Weights?], i
   for parents in matings(records, id) {
     is_sire = parents.sire == id
     mate = weights_of(pedigree, if is_sire { parents.dam } else { parents.sire })
-    weights =
-      after_mating(weights, is_sire, mate, chromosome, sightings(records, chromosome, parents))
+    seen = sightings(records, chromosome, parents)
+    weights = shortened(after_mating(weights, is_sire, mate, chromosome, seen))
   }
 
   weights

@@ -207,6 +207,42 @@ test "the printed odds are the model's" (seed: u32) {
   }
 }
 
+// A bird's name, sex and points, and then a cell for each gene.
+pub fn chart_cells(line: Str) -> List<Str> { line.words().filter(word => word != "|") }
+
+fn is_rounded_to_tens(printed: Str, chance: F64) -> Bool {
+  percent = match printed {
+    "-" | "<5%" => 0
+    "must" | ">90%" => 100
+    else => printed.trim_suffix("0%").to_int().map(tens => 10 * tens) else return false
+  }
+
+  (F64(percent) - 100.0 * chance).abs() <= 5.0 + 1e-9
+}
+
+test "each perched bird has one row of the loft's odds, with the model's chances for that bird" (
+  seed: u32,
+) {
+  var rng = random.new(seed)
+  game = random_game(seed, edit rng)
+  (records, birds) = (game.loft.records, game.loft.perches)
+  if birds.is_empty() { return }
+  reply = ask(game, "odds")
+  lines = reply.lines()
+  expect lines.size == birds.size + 4  // with the title, the headings and the legend
+  for at, id in birds {
+    cells = chart_cells(lines[2 + at])
+    expect cells[0] == name(records, id)
+    for genes in chromosomes {
+      spread = final_odds(records, genes, id)
+      for gene in genes.filter(gene => records[id].looks.at(gene) is :plain) {
+        chance = share(spread, bird => bird.at(gene).copies() > 0)
+        expect is_rounded_to_tens(cells[3 + Int(gene)].trim_suffix("*"), chance)
+      }
+    }
+  }
+}
+
 test "the printed forecasts are the model's" (seed: u32) {
   var rng = random.new(seed)
   game = random_game(seed, edit rng)

@@ -69,7 +69,8 @@ pub fn random_line(current: Game, edit rng: random.Rng) -> Text {
     :pair => " {one} {other} {rng.below(8)}"
     :forecast => if rng.below(3) == 0 { " {one}" } else { " {one} {other} {rng.below(8)}" }
     :sell => " {one} {other}"
-    :unpair | :book | :odds => " {one}"
+    :odds => if birds[1] % 2 == 0 { "" } else { " {one}" }
+    :unpair | :book => " {one}"
     :test => " {one} {Gene.all[rng.below(Gene.all.size)].name}"
     :buy => " {rng.below(6)}"
     :loft | :hatch | :show | :market | :genes | :help | :quit => ""

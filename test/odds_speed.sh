@@ -44,7 +44,7 @@ def play(title, broods, choose):
 
     cocks, hens, slowest = perched("cock"), perched("hen"), 0
     for at in (0, -1):
-        for line in (f"odds {cocks[at]}", f"forecast {cocks[at]}", f"forecast {hens[at]}",
+        for line in ("odds", f"odds {cocks[at]}", f"forecast {cocks[at]}", f"forecast {hens[at]}",
                      f"forecast {cocks[at]} {hens[at]} 6"):
             before = seconds_used()
             reply = say(line)
@@ -60,7 +60,11 @@ def play(title, broods, choose):
 def in_turn(cocks, hens, year):
     return cocks, [hens[(year + at) % 3] for at in range(3)]
 
+def old_cocks_young_hens(cocks, hens, year):
+    return (cocks[::-1] if year < 10 else cocks), hens[::-1]
+
 play("one pair for life", [6], lambda cocks, hens, _: (cocks, hens))
 play("the first birds in turn", [2, 2, 2], in_turn)
 play("nearly every bird an ancestor", [2, 2, 2], lambda cocks, hens, _: (cocks[::-1], hens[::-1]))
+play("bred cocks with new mates each year", [2, 2, 2], old_cocks_young_hens)
 END
