@@ -1,9 +1,9 @@
 // The chart of birds and genes, which sets what each bird shows beside what the studbook deduces.
 import ./chance { Percent }
-import ./genes { Gene, Genome, look }
+import ./genes { Gene, Genome, gene_count, look }
 import ./names
-import ./odds { Odds, estimate }
-import ./records { Id, Record, explains }
+import ./odds { Odds, allow_for, estimate }
+import ./records { Id, Record, agrees_with, explains }
 import ./show
 import ./studbook
 
@@ -11,6 +11,9 @@ type Cell = shows | half | must | might | about(Percent) | cannot
 
 // A chance that only rounds to 0% or 100% isn't certain, so it never gets `-` or `must`.
 fn Cell.text(self) -> Text {
+  claim (result == "must") == (self is :must)
+  claim (result == "-") == (self is :cannot)
+
   match self {
     :shows => "SHOWS"
     :half => "HALF"
@@ -30,25 +33,27 @@ pub fn legend(might: Str) -> Text {
     """
 }
 
+spec fn is_true_of(said: Cell, genome: Genome, gene: Gene) -> Bool {
+  spec copies = genome.at(gene).copies()
+  match said {
+    :shows => look(gene.dominance, copies) == :full
+    :half | :must => copies == 1
+    :might | :about(_) => true
+    :cannot => copies == 0
+  }
+}
+
 fn cell(records: [Record], id: Id, gene: Gene) -> Cell {
   require id < records.size
 
   claim every truth: List<Genome> {
-    if explains(truth, records) {
-      spec copies = truth[id].at(gene).copies()
-      match result {
-        :shows => look(gene.dominance, copies) == :full
-        :half | :must => copies == 1
-        :might => true
-        :about(_) => false
-        :cannot => copies == 0
-      }
-    }
+    if explains(truth, records) { is_true_of(result, truth[id], gene) }
   }
 
   // What's visible is shown, and a question mark is only for what the studbook can't settle.
   claim (result == :shows) == (records[id].looks.at(gene) == :full)
   claim (result == :half) == (records[id].looks.at(gene) == :half)
+  claim result is not :about(_)
   claim if result is :might {
     studbook.deduce(records, id, gene).copies.least < studbook.deduce(records, id, gene).copies.most
   }
@@ -64,6 +69,13 @@ fn cell(records: [Record], id: Id, gene: Gene) -> Cell {
 }
 
 fn estimated_cell(record: Record, own: Odds, gene: Gene) -> Cell {
+  claim every genome: Genome {
+    if agrees_with(genome, record) and allow_for(own, genome) { is_true_of(result, genome, gene) }
+  }
+
+  claim (result == :shows) == (record.looks.at(gene) == :full)
+  claim (result == :half) == (record.looks.at(gene) == :half)
+
   match record.looks.at(gene) {
     :full => :shows
     :half => :half
@@ -75,14 +87,31 @@ fn estimated_cell(record: Record, own: Odds, gene: Gene) -> Cell {
   }
 }
 
+fn estimated_rows(records: [Record], birds: [Id]) -> List<List<Cell>> {
+  // Each bird has one row, and whatever that row calls certain is true of that very bird.
+  claim result.size == birds.size
+  claim every at in 0..birds.size, gene: Gene, truth: List<Genome> {
+    if explains(truth, records) {
+      birds[at] < truth.size
+        and result[at].size == gene_count
+        and is_true_of(result[at][Int(gene)], truth[birds[at]], gene)
+    }
+  }
+
+  estimates = estimate(records, birds)
+  List.filled_by(birds.size, at => {
+    Gene.all.map(gene => estimated_cell(records[birds[at]], estimates[at], gene))
+  })
+}
+
 pub fn draw(records: [Record], birds: [Id]) -> Text {
   draw_cells(records, birds, (at, gene) => cell(records, birds[at], gene))
 }
 
 // The same chart, with a chance in place of each question mark.
 pub fn draw_odds(records: [Record], birds: [Id]) -> Text {
-  estimates = estimate(records, birds)
-  draw_cells(records, birds, (at, gene) => estimated_cell(records[birds[at]], estimates[at], gene))
+  rows = estimated_rows(records, birds)
+  draw_cells(records, birds, (at, gene) => rows[at][Int(gene)])
 }
 
 // `cell_for` is given a position in `birds`.
