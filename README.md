@@ -30,11 +30,34 @@ Hugo is the lucky one. The star says that he has a strand with the crest, but no
 ## Odds and forecasts
 These are free, work in either season, and change nothing:
 
+    odds                  # the loft's chart, with a chance in place of each ?
     odds Alfie            # any bird's chance of 0, 1 or 2 copies, and of each clean strand
     forecast Hugo Bess 6  # what each chick might be, and at least one of 6 (usually 4)
     forecast Hugo         # clean strands and champions, with each possible mate
 
-After the year above, `forecast Hugo` prints:
+After the year above, `odds` prints:
+
+    Your loft, as estimated from the studbook:
+    Name   Sex  Pts | lace  squint red   | muffs webbed pearl | crest  wry
+    Alfie  cock  45 | -     -      10%   | -     -      40%   | must   must
+    Bess   hen   56 | SHOWS SHOWS  SHOWS | -     -      40%   | SHOWS  SHOWS
+    Cedric cock  49 | -     -      40%   | HALF  must   40%   | 40%    40%
+    Dot    hen   51 | SHOWS SHOWS  40%   | SHOWS SHOWS  40%   | 40%    40%
+    Gus    cock  51 | SHOWS SHOWS  must  | -     -      40%   | SHOWS  SHOWS
+    Hugo   cock  63 | SHOWS SHOWS  must  | -     -      40%   | SHOWS* must
+    Ivor   cock  48 | SHOWS SHOWS  must  | -     -      40%   | must   must
+    Jasper cock  51 | SHOWS SHOWS  must  | -     -      40%   | SHOWS  SHOWS
+    Kitty  hen   48 | -     -      40%   | SHOWS SHOWS  40%   | 40%    40%
+    Lionel cock  51 | SHOWS SHOWS  40%   | SHOWS SHOWS  40%   | 40%    40%
+    Mabel  hen   52 | SHOWS SHOWS  40%   | HALF  must   40%   | 40%    40%
+    Ned    cock  52 | SHOWS SHOWS  40%   | HALF  must   40%   | 40%    40%
+    SHOWS, HALF: you can see it   must: carries it unseen   %: might   -: can't
+    *: sure to have a clean strand, with the feather but not its flaw
+
+Each percentage is the chance of at least one copy, to the nearest ten. `-` and `must` are still
+certain, so a chance that only rounds to 0% or 100% is `<5%` or `>90%`.
+
+And `forecast Hugo` prints:
 
     Each chick of Hugo, as estimated from the studbook:
     Mate   Clean lace  Clean muffs  Clean crest  Champion
@@ -75,6 +98,9 @@ the chances, and putting those into words is only tested.
 - A chance that's found to be `sure` is always so, and one that's `never` never is, of the real bird
   and of any chick that the pair could raise. The percentages are only tested, and so is printing
   each chance in the right row, for the birds that you named.
+- The chart of odds has one row of findings for each bird that it's given, and each `must` or `-`
+  there is true of that row's bird. That the percentages are that bird's, and that each row is
+  printed once beside the right perched bird's name, is only tested.
 - An `odds` or `forecast` line changes nothing, not even your later luck.
 - No command removes a bird from the studbook or changes its parents, and a sale changes no record.
   The chances are worked out from the records alone, so a sale changes none of those either.
@@ -97,8 +123,10 @@ the chances, and putting those into words is only tested.
 - That the studbook says "might", or withholds a star, only when the records really leave it open.
   It's compared with a search of every possibility, on random pedigrees of seven birds.
 - That odds and forecasts follow the rule in NOTES.md, and are rounded as it says. In random games
-  they're compared with a plain model, and each `never` and `sure` with the studbook.
-- That they come within a second in games of 400 birds. With 1,800 birds they can take five.
+  they're compared with a plain model, and each `never` and `sure` with the studbook. The chart of
+  odds is also compared with the loft's, from which it may differ only at a `?`.
+- That they fit 80 columns, and come within a second in games of 400 birds. With 1,800 birds they
+  can take five.
 - That no reply or price depends on a gene that you haven't seen. Each line of a random game is
   also given to a twin, whose birds have other genes that fit the same records.
 - The words and pictures. Printed charts, pages, lab results and news are read back and compared
