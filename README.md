@@ -75,9 +75,9 @@ chicks, by the rule in NOTES.md. They leave out:
 - That the first birds and the market's are dealt a fixed number of each gene.
 
 ## What's proved
-These hold for every line that gets a reply. The proofs about sales, pairs, chicks and lab results
-start from the line that you typed. They all stop at the game's state, the studbook's findings and
-the chances, and putting those into words is only tested.
+These hold for every line that gets a reply. They're about what happens in the game and what the
+studbook works out, not how it's printed. That a reply has the right words, and is about the birds
+that you named, is only tested. So are all the percentages.
 - Every chick gets one copy of each gene from its sire and one from its dam, and a bird's genes
   never change.
 - A pair is the cock and the hen that your `pair` line names, and a bird has one mate at a time.
@@ -92,18 +92,17 @@ the chances, and putting those into words is only tested.
 - Whatever the studbook deduces (a number of copies, the parent that a copy came from, a clean
   strand, a chart's `must` or `-`, a lost feather) is true of the bird, and of any other hidden
   genes that would fit the records.
-- A bird gets its star whenever the findings for a feather and its flaw leave no doubt of a clean
-  strand, and the chart has a `?` only where they leave the count open. That the findings
-  themselves miss nothing is only tested.
-- A chance that's found to be `sure` is always so, and one that's `never` never is, of the real bird
-  and of any chick that the pair could raise. The percentages are only tested, and so is printing
-  each chance in the right row, for the birds that you named.
-- The chart of odds has one row of findings for each bird that it's given, and each `must` or `-`
-  there is true of that row's bird. That the percentages are that bird's, and that each row is
-  printed once beside the right perched bird's name, is only tested.
+- A bird gets its star whenever its studbook page leaves no doubt of a clean strand, and the loft's
+  chart has a `?` only where the page leaves the count open. That the page itself misses nothing is
+  only tested.
+- What odds and forecasts call `sure` is always so, and what they call `never` never is, of the real
+  bird and of any chick that the pair could raise.
+- In the chart of odds, each `must` or `-` is true of the bird that it was worked out for. That the
+  chart lists every perched bird just once is only tested.
 - An `odds` or `forecast` line changes nothing, not even your later luck.
 - No command removes a bird from the studbook or changes its parents, and a sale changes no record.
-  The chances are worked out from the records alone, so a sale changes none of those either.
+  So a sale changes no chance in `odds NAME`, or in a pair's forecast. That it changes none in the
+  chart of odds, or in the list of a bird's mates, isn't proved. The chart is tested for it.
 - The loft never holds more than twelve birds, and none has two perches. No bird leaves unless your
   line is `sell`, with its name after it, and a sale that's accepted takes every bird that it names.
   That no two birds share a name is only tested.
