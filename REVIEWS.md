@@ -41,3 +41,35 @@ sells birds by the chart of odds. The worst is first.
 
 The question in NOTES.md is still open too: the chart prints `<5%` and `>90%` where the ticket's
 rounding would give `-` and `must`. That seems right to me, since SPEC.md forbids a false certainty.
+
+## 2027-01-07, at b783b51
+**No bug found.**
+
+I looked where the review above didn't:
+- 1,000 games of 6 to 16 years, pairing birds by their forecasts. A throwaway copy of the program,
+  changed only to print the real genes, let me check 33,000 studbook pages (parents, broods and the
+  Evidence column), each lucky crossover, lab news, the hints of a lost feather, market lots, prices,
+  11,000 shows (427 with a tie) and the farewell. All were right.
+- Luck, over those games' 88,000 chicks. Each crossover rate is within 0.2 points of the map, the
+  chromosomes are independent, and both sexes and both copies of a gene are equally likely.
+- Forecasts against the chicks that then hatched. No `never` or `sure` was wrong. In each band of ten
+  percent, the chance of a champion, a clean strand or a flaw was within 7 points of what happened.
+- The built program on a terminal: Ctrl-D in the middle of a line, Ctrl-C, stop and resume, arrow
+  keys, bad UTF-8, and `hatch` or `show` twice. Also closed input, a full disk and 50,000 idle years.
+- Speed, with three or four old cocks that take new mates each year. The slowest reply took 0.2 s
+  with 400 birds, and 2.6 s with 1,800.
+
+### For the owner to decide
+This follows the rule in NOTES.md, and README.md names the gap. Questions 1 to 3 above are about
+chances that are too high. This one is too low, so a player may keep a bird that carries a flaw.
+
+4. **A bird that almost surely carries a flaw can show `40%`.** With `--seed 23`, type
+   `pair Cedric Flora 6`, `hatch`, `show`, `pair Cedric Dot 6`, `sell Edgar Greta Ivy June Kit Lottie`,
+   `hatch`, `show`, `pair Hugo Dot 2`, `sell Quill Rosa`, `hatch` and `odds`. Hugo has `must` for
+   crest, so one of his parents carries it, and with it wry, since both are ordinary stock. Yet for
+   both genes his sire Cedric has `<5%`, and his dam Flora only `40%`. Her real chance is about 99%,
+   and `test Flora wry` finds a copy.
+
+   It's common. When a bird has `must`, its parents' chances in `odds NAME` should total at least
+   100%. They fell short at some point in 275 of 300 games, and totaled under 50% in 75. Should a
+   chick's `must` count for its parents, as its lab result does, and a mate's other broods too?
