@@ -1,10 +1,7 @@
 # Notes
 
 ## Open questions
-- What should the chart of odds print for a chance that only rounds to 0% or 100%? The ticket asks for
-  `-` and `must`, but the legend calls those "can't" and "carries it unseen". A bird with a 3% chance
-  of a flaw would be called free of it, against rule 3. So for now they're kept for exactly none and
-  all, a chance under 5% is `<5%`, and one of 95% or more is `>90%`.
+None.
 
 ## Rules that must always hold
 1. Every chick gets exactly one copy of each gene from each parent.
@@ -30,7 +27,7 @@
   market's, a feather and its flaw are always on the same strand.
 - The first birds are three cocks and three hens. Each fancy gene is on a third of their strands,
   and on three of the eight strands in each year's market, so no gene is ever lost for good. The
-  studbook doesn't count those cards.
+  studbook and the odds don't count those cards, since a player is never told of them.
 - No gene is sex-linked.
 - The player can't lose. Birds don't age, and the years have no limit.
 - A pair is a cock and a hen, however closely related, and lasts one spring. It can be asked for 1 to
