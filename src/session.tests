@@ -35,6 +35,23 @@ test "a sale takes just the birds that the line names, however it's typed" {
   expect after([line]).loft.perches == [0, 2, 3, 5]
 }
 
+test "a sale gives a count in place of the names just when they'd pass 80 columns" {
+  (birds, reply) = each(
+    ("Gus Ivor Jasper Kitty Lionel Ned", "You sell 10 birds for 26 coins."),
+    ("Gus Hugo Jasper Kitty Lionel", "You sell 9 birds for 24 coins."),
+    (
+      "Gus Hugo Ivor Jasper Lionel",
+      "You sell Alfie, Bess, Cedric, Dot, Gus, Hugo, Ivor, Jasper, Lionel for 24 coins.",
+    ),
+  )
+  var current = Game.new(3)
+  for line in ["pair Alfie Bess", "pair Cedric Dot", "sell Edgar Flora", "hatch"] {
+    expect respond(edit current, line) is :answer(_)
+  }
+
+  expect respond(edit current, "sell Alfie Bess Cedric Dot {birds}") == :answer(reply)
+}
+
 test "the status line says how many birds have to go" {
   var current = after(["pair Alfie Bess", "pair Cedric Dot"])
   expect screens.status(current) == "[year 1, spring | 6 of 12 perches | 25 coins | next: sell 2]"
