@@ -191,3 +191,22 @@ test "only a champion is hailed as one, and the farewell names the first" {
 
   expect screens.farewell(game) == "You close the loft. Your first champion was Edith, in year 1."
 }
+
+test "a sale of any size fits the screen, and names its birds whenever they'd fit" (seed: u32) {
+  var game = Game.new(seed), rng = random.new(seed)
+  while game.year <= 20 {
+    _ = respond(edit game, next_line(game, edit rng))
+    free = game.loft.perches.filter(id => not game.loft.is_paired(id))
+    sold = rng.sample(free, 1 + rng.below(12)).map(id => names.name(game.loft.records, id))
+    if sold.is_empty() { continue }
+
+    var after = copy game
+    :answer(reply) = respond(edit after, "sell {sold.join(" ")}") else panic("the birds are free")
+    expect reply.size <= 80
+
+    price = screens.coins(after.coins - game.coins)
+    in_full = "You sell {sold.join(", ")} for {price}."
+    expect reply
+      == if in_full.size <= 80 { in_full } else { "You sell {sold.size} birds for {price}." }
+  }
+}
