@@ -34,6 +34,7 @@ None.
   6 chicks, and raises 4 if no number was given. They can breed next year.
 - A pair is refused if the paired birds and their chicks alone would need more than twelve perches.
 - A paired bird can't be sold. A sale of several birds is refused whole if any one is refused.
+- A sale's reply names the birds, unless the line would then pass 80 columns. Then it counts them.
 - Selling, buying and lab tests are allowed in either season. Hatching with no pairs skips a summer.
 - The show takes the best-looking bird, or the youngest of several, and it wins a tie with a rival.
   Rivals improve over the years, but never breed a champion. Play goes on after the player does.

@@ -215,6 +215,15 @@ pub fn bought(records: [Record], id: Id) -> Text {
   "You pay {price}, and name the bird {names.name(records, id)}.\n{chart.draw(records, [id])}"
 }
 
+const screen_width = 80
+
+pub fn sold(records: [Record], birds: [Id], earned: Int) -> Text {
+  listed = birds.map(id => names.name(records, id)).join(", ")
+  in_full = "You sell {listed} for {coins(earned)}."
+  if in_full.size <= screen_width { return in_full }
+  "You sell {birds.size} birds for {coins(earned)}."
+}
+
 pub fn farewell(game: Game) -> Text {
   champion =
     game.first_champion else return "You close the loft in year {game.year}, with no champion yet."

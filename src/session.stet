@@ -164,8 +164,7 @@ fn carry_out(edit game: Game, command: Command) -> Text? {
     :sell(ids) => {
       var earned = 0
       for id in ids { earned += game.sell(id) }
-      sold = ids.map(id => name(game.loft.records, id)).join(", ")
-      "You sell {sold} for {screens.coins(earned)}."
+      screens.sold(game.loft.records, ids, earned)
     }
     :hatch => {
       chicks = game.hatch()
