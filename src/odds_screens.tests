@@ -497,3 +497,22 @@ test "the odds of an empty loft, and of one bird with no hints" {
     *: sure to have a clean strand, with the feather but not its flaw
     """
 }
+
+fn charted_wry(game: Game, bird: Str) -> Text {
+  chart = ask(game, "odds")
+  row = chart.lines().first_where(line => line.starts_with("{bird} ")) else panic("no row")
+  "{row.cut_last(' ').1 else panic("no cells")}"
+}
+
+test "the chicks of two cleared parents are cleared, whether they hatch before the test or after" {
+  var tested_first = Game.new(4), hatched_first = Game.new(4)
+  play(edit tested_first, ["test Flora crest", "pair Alfie Bess 6", "hatch", "show"])
+  play(edit tested_first, ["pair Alfie Flora 4", "sell Lottie Kitty June Ivor", "hatch"])
+  expect ["Alfie", "Flora", "Monty", "Percy"].map(bird => charted_wry(tested_first, bird))
+    == ["<5%", "-", "<5%", "<5%"]
+
+  play(edit hatched_first, ["test Flora crest", "pair Alfie Flora 2", "hatch", "show"])
+  play(edit hatched_first, ["sell Cedric Dot", "pair Alfie Bess 6", "hatch"])
+  expect ["Alfie", "Flora", "Gus", "Hugo"].map(bird => charted_wry(hatched_first, bird))
+    == ["<5%", "-", "<5%", "<5%"]
+}
