@@ -54,7 +54,11 @@ None.
      total one. These are its pedigree odds.
   4. For each mate that it has had, each pair's weight is multiplied by the chance of the looks and
      lab results of all their chicks together, given that pair and the mate's pedigree odds, and
-     they're scaled again. `odds` and `forecast` use these final odds, but step 2 doesn't.
+     they're scaled again. These are its final odds.
+- Steps 2 to 4 are then done a second time, oldest bird first. Where that round needs the odds of a
+  sire, a dam or a mate, it takes that bird's second-round pedigree odds, multiplies them by the first
+  round's step 4 chance for each of its mates but the one in the pair at hand, and scales them to
+  total one. `odds` and `forecast` use the second round's final odds.
 - In a forecast, the whole brood comes from the same parents' strands, whichever those are.
 - `odds NAME` and `forecast` print a chance as the nearest whole percent, with a half going up. It's
   `never` or `sure` only if it's exactly none or all, and anything else that would round to 0% or

@@ -108,6 +108,16 @@ pub fn product(one: Nat, other: Nat) -> Nat {
   one.mul(other)
 }
 
+pub fn products(weights: [Nat], factors: [Nat]) -> List<Nat> {
+  require factors.size == weights.size
+
+  claim every at in 0..weights.size {
+    if has_weight(weights, at) and has_weight(factors, at) { has_weight(result, at) }
+  }
+
+  List.filled_by(weights.size, at => product(weights[at], factors[at]))
+}
+
 fn times(weight: Nat, factor: u64) -> Nat { product(weight, Nat.from_u64(factor)) }
 
 pub fn weighted_sum(weights: [Nat], factors: [u64]) -> Nat {

@@ -1,9 +1,9 @@
 // What a pair might raise, given the odds of its two birds.
 import big { Integer, Nat }
-import ./chance { Chance, Percent, Tally, admits, nearest_percent, total }
+import ./chance { Chance, Percent, Tally, admits, nearest_percent, products, total }
 import ./genes { Gene, Genome, Look, inherits, look }
 import ./loft { Brood }
-import ./odds { Odds, Sighting, after_mating, allow_for }
+import ./odds { Odds, Sighting, allow_for, likelihoods }
 import ./show
 import ./strands {
   Chromosome, Makeup, all_chicks, chick_can_be_raised, has_clean_strand, look_of,
@@ -148,13 +148,7 @@ fn all_of(sire: Odds, dam: Odds, chromosome: Chromosome, makeups: [Makeup], chic
   }
 
   seen = [Sighting { makeups, chicks }]
-  total(
-    after_mating(
-      sire.on(chromosome),
-      is_sire: true,
-      mate: dam.on(chromosome),
-      on: chromosome,
-      seen: seen,
-    )
-  )
+  own = sire.on(chromosome)
+  chances = likelihoods(own, is_sire: true, mate: dam.on(chromosome), on: chromosome, seen: seen)
+  total(products(own, chances))
 }

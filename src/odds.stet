@@ -1,7 +1,9 @@
-// Weighs the strands that a bird might have, by the four steps in NOTES.md. Like the studbook, it's
-// given the records, and never a genome.
+// Weighs the strands that a bird might have, by the two rounds of steps in NOTES.md. Like the
+// studbook, it's given the records, and never a genome.
 import big { Nat }
-import ./chance { Chance, Rounding, Tally, admits, has_weight, product, shortened, weighted_sum }
+import ./chance {
+  Chance, Rounding, Tally, admits, has_weight, product, products, shortened, weighted_sum,
+}
 import ./genes { Copies, Gene, Genome, Genotype, inherits, is_ordinary }
 import ./records { Id, Parents, Record, agrees_with, explains }
 import ./strands {
@@ -78,7 +80,7 @@ fn chance_of(weights: [Nat], makeups: [Makeup], rounding: Rounding = :ones) -> C
   Tally { yes, no }.chance(rounding)
 }
 
-// Returns each bird's odds. Asking for several at once saves weighing their ancestors again.
+// Returns each bird's odds. Asking for several at once saves weighing their relatives again.
 pub fn estimate(records: [Record], birds: [Id]) -> List<Odds> uses nothing {
   // No hidden genes that fit the observations are ever weighed at nothing.
   claim result.size == birds.size and every at in 0..birds.size, truth: List<Genome> {
@@ -87,72 +89,97 @@ pub fn estimate(records: [Record], birds: [Id]) -> List<Odds> uses nothing {
     }
   }
 
-  is_needed = with_mates_and_ancestors(records, birds)
-  pedigrees = Chromosome.all.map(chromosome => pedigree_odds(records, chromosome, is_needed))
+  rounds = Chromosome.all.map(chromosome => second_round(records, chromosome))
   birds.map(id => Odds {
     by_chromosome: Chromosome.all.map(
-      chromosome => final_odds(records, chromosome, pedigrees[Int(chromosome)], id)
+      chromosome => final_odds(records, chromosome, rounds[Int(chromosome)], id)
     ),
   })
 }
 
-// Marks the birds whose pedigree odds are needed, since each costs a page of deductions.
-fn with_mates_and_ancestors(records: [Record], birds: [Id]) -> List<Bool> {
-  var is_needed = List.filled_by(records.size, id => birds.has(id))
-  for id, record in reverse records {
-    parents = record.parents else continue
-    if is_needed[id] or birds.has(parents.sire) or birds.has(parents.dam) {
-      is_needed[parents.sire] = true
-      is_needed[parents.dam] = true
+// What the chicks of one pair say of one of its birds: step 4's chance for each of its makeups.
+data Clue { parents: Parents, chances: Weights }
+
+// Each bird's pedigree odds in one round, and its clues from the round before, if there was one.
+data Round { pedigree: List<Weights>, clues: List<List<Clue>> }
+
+spec fn keep(clues: [Clue], makeup: Makeup) -> Bool {
+  every clue in clues { has_weight(clue.chances, makeup) }
+}
+
+spec fn are_true_clues(clues: [List<Clue>], truth: [Genome], on: Chromosome) -> Bool {
+  clues.size == truth.size
+    and every id in 0..clues.size { keep(clues[id], makeup_of(truth[id], on)) }
+}
+
+spec fn allows_all(round: Round, truth: [Genome], on: Chromosome) -> Bool {
+  are_true_clues(round.clues, truth, on)
+    and round.pedigree.size <= truth.size
+    and every id in 0..round.pedigree.size {
+      has_weight(round.pedigree[id], makeup_of(truth[id], on))
     }
-  }
-
-  is_needed
 }
 
-spec fn allows_all(pedigree: [Weights?], truth: [Genome], on: Chromosome) -> Bool {
-  pedigree.size <= truth.size and every id in 0..pedigree.size {
-    if pedigree[id] is some(weights) { has_weight(weights, makeup_of(truth[id], on)) }
-  }
-}
-
-// Steps 1 to 3, for each bird that's needed.
-fn pedigree_odds(records: [Record], chromosome: Chromosome, is_needed: [Bool]) -> List<Weights?> {
+fn second_round(records: [Record], chromosome: Chromosome) -> Round {
   claim every truth: List<Genome> {
     if explains(truth, records) { allows_all(result, truth, chromosome) }
   }
 
-  var pedigree = List<Weights?>()
-  for id in 0..records.size {
-    pedigree.push(
-      if is_needed[id] { from_parents(records, chromosome, pedigree, id) } else { none }
-    )
-  }
-
-  pedigree
+  pages = List.filled_by(records.size, id => fitting_page(records, id, chromosome))
+  first = pedigree_odds(records, chromosome, pages, List.filled(records.size, []))
+  clues = List.filled_by(records.size, id => clues_to(records, chromosome, first, id))
+  pedigree_odds(records, chromosome, pages, clues)
 }
 
-fn from_parents(
+// The odds that stand for one bird of a pair. They leave out that pair's own chicks, which would
+// otherwise count twice.
+fn Round.apart_from(self, parents: Parents, id: Id) -> Weights {
+  claim every truth: List<Genome>, on: Chromosome {
+    if allows_all(self, truth, on) { has_weight(result, makeup_of(truth[id], on)) }
+  }
+
+  var weights = copy @pedigree[id]
+  for clue in @clues[id] {
+    if clue.parents != parents { weights = shortened(products(weights, clue.chances)) }
+  }
+
+  weights
+}
+
+spec fn are_true_pages(pages: [List<Makeup>], truth: [Genome], on: Chromosome) -> Bool {
+  pages.size == truth.size and every id in 0..pages.size { pages[id].has(makeup_of(truth[id], on)) }
+}
+
+// Steps 1 to 3, for every bird.
+fn pedigree_odds(
   records: [Record],
   chromosome: Chromosome,
-  pedigree: [Weights?],
-  id: Id,
-) -> Weights {
-  require id < records.size
-
+  pages: [List<Makeup>],
+  take clues: List<List<Clue>>,
+) -> Round {
   claim every truth: List<Genome> {
-    if explains(truth, records) and allows_all(pedigree, truth, chromosome) {
-      has_weight(result, makeup_of(truth[id], chromosome))
+    if explains(truth, records)
+        and are_true_pages(pages, truth, chromosome)
+        and are_true_clues(old clues, truth, chromosome) {
+      allows_all(result, truth, chromosome)
     }
   }
 
-  expected = match records[id].parents {
-    some(parents) =>
-      bred(chromosome, weights_of(pedigree, parents.sire), weights_of(pedigree, parents.dam))
-    none => ordinary(chromosome)
+  var round = Round { pedigree: [], clues }
+  for id, record in records {
+    expected = match record.parents {
+      some(parents) => bred(
+        chromosome,
+        round.apart_from(parents, parents.sire),
+        round.apart_from(parents, parents.dam),
+      )
+      none => ordinary(chromosome)
+    }
+
+    round.pedigree.push(shortened(struck_out(expected, pages[id])))
   }
 
-  shortened(struck_out(expected, records, id, chromosome))
+  round
 }
 
 fn ordinary(chromosome: Chromosome) -> Weights {
@@ -176,10 +203,6 @@ fn bred(on: Chromosome, sire: [Nat], dam: [Nat]) -> Weights {
   }
 
   joined(gametes(on, sire), gametes(on, dam))
-}
-
-fn weights_of(pedigree: [Weights?], id: Id) -> [Nat] {
-  pedigree[id] else panic("mates and ancestors are weighed")
 }
 
 // Weighs each strand that a parent might pass on.
@@ -206,24 +229,34 @@ fn joined(sperm: [Nat], eggs: [Nat]) -> Weights {
   List.filled_by(makeup_count, makeup => sperm[from_sire(makeup)].mul(eggs[from_dam(makeup)]))
 }
 
-fn struck_out(take weights: Weights, records: [Record], id: Id, chromosome: Chromosome) -> Weights {
-  require id < records.size
-
-  claim every truth: List<Genome> {
-    if explains(truth, records) and has_weight(old weights, makeup_of(truth[id], chromosome)) {
-      has_weight(result, makeup_of(truth[id], chromosome))
-    }
+fn struck_out(take weights: Weights, page: [Makeup]) -> Weights {
+  claim every makeup in page {
+    if has_weight(old weights, makeup) { has_weight(result, makeup) }
   }
 
-  for gene in Gene.all {
-    if not chromosome.has(gene) { continue }
-    finding = deduce(records, id, gene)
-    for makeup in 0..makeup_count {
-      if rules_out(finding, genotype(makeup, gene)) { weights[makeup] = Nat.zero() }
-    }
+  for makeup in 0..makeup_count {
+    if not page.has(makeup) { weights[makeup] = Nat.zero() }
   }
 
   weights
+}
+
+// The makeups that the bird's studbook page leaves open.
+fn fitting_page(records: [Record], id: Id, chromosome: Chromosome) -> List<Makeup> {
+  require id < records.size
+
+  claim every truth: List<Genome> {
+    if explains(truth, records) { result.has(makeup_of(truth[id], chromosome)) }
+  }
+
+  var makeups = makeups_where(_ => true)
+  for gene in Gene.all {
+    if not chromosome.has(gene) { continue }
+    finding = deduce(records, id, gene)
+    makeups.retain(makeup => not rules_out(finding, genotype(makeup, gene)))
+  }
+
+  makeups
 }
 
 fn rules_out(finding: Finding, supposed: Genotype) -> Bool {
@@ -241,24 +274,39 @@ table contradicts(certainty: Certainty, allele: Int) -> Bool {
 }
 
 // Step 4, which counts the bird's test matings.
-fn final_odds(records: [Record], chromosome: Chromosome, pedigree: [Weights?], id: Id) -> Weights {
+fn final_odds(records: [Record], chromosome: Chromosome, round: Round, id: Id) -> Weights {
   require id < records.size
 
   claim every truth: List<Genome> {
-    if explains(truth, records) and allows_all(pedigree, truth, chromosome) {
+    if explains(truth, records) and allows_all(round, truth, chromosome) {
       has_weight(result, makeup_of(truth[id], chromosome))
     }
   }
 
-  var weights = copy weights_of(pedigree, id)
-  for parents in matings(records, id) {
-    is_sire = parents.sire == id
-    mate = weights_of(pedigree, if is_sire { parents.dam } else { parents.sire })
-    seen = sightings(records, chromosome, parents)
-    weights = shortened(after_mating(weights, is_sire, mate, chromosome, seen))
+  var weights = copy round.pedigree[id]
+  for clue in clues_to(records, chromosome, round, id) {
+    weights = shortened(products(weights, clue.chances))
   }
 
   weights
+}
+
+fn clues_to(records: [Record], chromosome: Chromosome, round: Round, id: Id) -> List<Clue> {
+  require id < records.size
+
+  claim every truth: List<Genome> {
+    if explains(truth, records) and allows_all(round, truth, chromosome) {
+      keep(result, makeup_of(truth[id], chromosome))
+    }
+  }
+
+  matings(records, id).map(parents => {
+    is_sire = parents.sire == id
+    mate = round.apart_from(parents, if is_sire { parents.dam } else { parents.sire })
+    seen = sightings(records, chromosome, parents)
+    chances = likelihoods(round.pedigree[id], is_sire, mate, chromosome, seen)
+    Clue { parents, chances: shortened(chances) }
+  })
 }
 
 fn matings(records: [Record], id: Id) -> List<Parents> {
@@ -339,8 +387,9 @@ fn fits(record: Record, chromosome: Chromosome, makeup: Makeup) -> Bool {
   )
 }
 
-// Multiplies each of a bird's weights by the chance that it and its mate would raise these chicks.
-pub fn after_mating(
+// For each makeup that a bird might have, weighs the chance that it and its mate would raise these
+// chicks.
+pub fn likelihoods(
   own: [Nat],
   is_sire: Bool,
   mate: [Nat],
@@ -356,8 +405,7 @@ pub fn after_mating(
   }
 
   List.filled_by(makeup_count, makeup => {
-    if own[makeup].is_zero() { return Nat.zero() }
-    product(own[makeup], likelihood(makeup, is_sire, mate, on, seen))
+    if own[makeup].is_zero() { Nat.zero() } else { likelihood(makeup, is_sire, mate, on, seen) }
   })
 }
 

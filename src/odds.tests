@@ -30,8 +30,9 @@ test "a chick's lab result counts in a test mating" {
   expect counts([stock([]), stock([]), tested], 0, :red) == "67% 33% never"
 }
 
-test "a parent's test matings don't reach its chicks, unless they settle its page" {
+test "a parent's test matings reach its chicks" {
   family: List<Record> = [stock([]), stock([]), chick(0, 1, []), stock([:red])]
-  expect counts(family + List.filled(each(0, 6), chick(0, 3, [])), 2, :red) == "60% 40% never"
+  expect counts(family, 2, :red) == "60% 40% never"
+  expect counts(family + List.filled(6, chick(0, 3, [])), 2, :red) == "75% 25% never"
   expect counts(family + [chick(0, 3, [:red])], 2, :red) == "43% 57% never"
 }

@@ -69,11 +69,28 @@ fn chicks_of(genes: [Gene], sire: Spread, dam: Spread) -> Spread {
   paired(given_strands(genes, sire), given_strands(genes, dam))
 }
 
-fn pedigree_odds(records: [Record], genes: [Gene]) -> List<Spread> {
+// Step 4's chance, for a bird, its mate and each pair of strands that the bird might have.
+type Broods = Map<(Id, Id), Map<Genome, F64>>
+
+// Multiplies a bird's odds by the chance for each of its mates, but for the one that's left out.
+fn with_broods(take spread: Spread, broods: Broods, id: Id, left_out: Id?) -> Spread {
+  for (bird, mate), chances in broods {
+    if bird != id or mate == left_out { continue }
+    for edit entry in spread { entry.1 *= chances.get(entry.0) else panic("it was weighed") }
+  }
+
+  scaled(spread)
+}
+
+fn pedigree_odds(records: [Record], genes: [Gene], earlier: Broods) -> List<Spread> {
   var all = List<Spread>()
   for id, record in records {
     var spread = match record.parents {
-      some(parents) => chicks_of(genes, all[parents.sire], all[parents.dam])
+      some(parents) => chicks_of(
+        genes,
+        with_broods(all[parents.sire], earlier, parents.sire, parents.dam),
+        with_broods(all[parents.dam], earlier, parents.dam, parents.sire),
+      )
       none => paired(stock_strands(genes), stock_strands(genes))
     }
 
@@ -104,29 +121,40 @@ fn is_seen_as(genome: Genome, record: Record, genes: [Gene]) -> Bool {
   )
 }
 
-fn final_odds(records: [Record], genes: [Gene], id: Id) -> Spread {
-  pedigree = pedigree_odds(records, genes)
-  var spread = copy pedigree[id]
-  for mate in 0..records.size {
-    brood = records.filter(
-      record => record.parents is some(of) and [(id, mate), (mate, id)].has((of.sire, of.dam))
-    )
-    if brood.is_empty() { continue }
-    for edit entry in spread {
-      own = entry.0
-      entry.1 *= pedigree[mate].sum(((other, weight)) => {
-        chicks = chicks_of(genes, [(own, 1.0)], [(other, 1.0)])
-        var chance = weight
-        for record in brood {
-          chance *= share(chicks, chick => is_seen_as(chick, record, genes))
-        }
+fn weigh_broods(records: [Record], genes: [Gene], pedigree: [Spread], earlier: Broods) -> Broods {
+  var broods: Broods = Map()
+  for parents in Set.of(records.filter_map(record => record.parents)) {
+    brood = records.filter(record => record.parents == parents)
+    for (id, mate) in [(parents.sire, parents.dam), (parents.dam, parents.sire)] {
+      others = with_broods(pedigree[mate], earlier, mate, id)
+      broods[(id, mate)] = Map.of(
+        pedigree[id],
+        ((own, _)) => (
+          own,
+          others.sum(((other, weight)) => {
+            (sire, dam) = if id == parents.sire { (own, other) } else { (other, own) }
+            chicks = chicks_of(genes, [(sire, 1.0)], [(dam, 1.0)])
+            var chance = weight
+            for record in brood {
+              chance *= share(chicks, chick => is_seen_as(chick, record, genes))
+            }
 
-        chance
-      })
+            chance
+          }),
+        ),
+      )
     }
   }
 
-  scaled(spread)
+  broods
+}
+
+// Every bird's final odds, from the second round.
+fn final_odds(records: [Record], genes: [Gene]) -> List<Spread> {
+  first = weigh_broods(records, genes, pedigree_odds(records, genes, Map()), Map())
+  pedigree = pedigree_odds(records, genes, first)
+  second = weigh_broods(records, genes, pedigree, first)
+  List.filled_by(records.size, id => with_broods(pedigree[id], second, id, none))
 }
 
 // Whether a chick has what a row of the forecast asks of one chromosome.
@@ -190,10 +218,11 @@ test "the printed odds are the model's" (seed: u32) {
   var rng = random.new(seed)
   game = random_game(seed, edit rng)
   records = game.loft.records
+  model = chromosomes.map(genes => final_odds(records, genes))
   for id in rng.sample(List.filled_by(records.size, at => at), 4) {
     reply = ask(game, "odds {name(records, id)}")
     for at, genes in chromosomes {
-      spread = final_odds(records, genes, id)
+      spread = model[at][id]
       expect is_rounded(
         clean_strands(reply)[at],
         share(spread, bird => is_really_clean(bird, genes[0])),
@@ -230,11 +259,12 @@ test "each perched bird has one row of the loft's odds, with the model's chances
   reply = ask(game, "odds")
   lines = reply.lines()
   expect lines.size == birds.size + 4  // with the title, the headings and the legend
+  model = chromosomes.map(genes => final_odds(records, genes))
   for at, id in birds {
     cells = chart_cells(lines[2 + at])
     expect cells[0] == name(records, id)
-    for genes in chromosomes {
-      spread = final_odds(records, genes, id)
+    for on, genes in chromosomes {
+      spread = model[on][id]
       for gene in genes.filter(gene => records[id].looks.at(gene) is :plain) {
         chance = share(spread, bird => bird.at(gene).copies() > 0)
         expect is_rounded_to_tens(cells[3 + Int(gene)].trim_suffix("*"), chance)
@@ -250,15 +280,14 @@ test "the printed forecasts are the model's" (seed: u32) {
   cock = birds.first_where(id => records[id].sex is :cock) else return
   hen = birds.first_where(id => records[id].sex is :hen) else return
   brood = 1 + rng.below(6)
-  parents =
-    chromosomes.map(genes => (final_odds(records, genes, cock), final_odds(records, genes, hen)))
+  model = chromosomes.map(genes => final_odds(records, genes))
   rows = rows_of(ask(game, "forecast {name(records, hen)} {name(records, cock)} {brood}"))
   expect rows.size == 13
   for row in rows {
     var cases: List<(F64, F64)> = [(1.0, 1.0)]
     for at, genes in chromosomes {
       if row[0] != "champion" and not genes.any(gene => row[0].ends_with(gene.name)) { continue }
-      here = chances(genes, parents[at].0, parents[at].1, row[0])
+      here = chances(genes, model[at][cock], model[at][hen], row[0])
       cases = cases.flat_map(
         ((chance, weight)) => here.map((more, by) => (chance * F64(more) / 1e12, weight * by))
       )

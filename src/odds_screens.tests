@@ -275,17 +275,17 @@ test "the forecast of a champion, in the fourth year" {
     squint  never    68%       32%
     red     never    never     sure
     muffs   never    sure      never
-    webbed  47%      53%       never
+    webbed  46%      54%       never
     pearl   never    sure      never
     crest   never    never     sure
     wry     9%       91%       never
-    Clean strand: lace 10%, muffs 53%, crest sure
+    Clean strand: lace 10%, muffs 52%, crest sure
     """
   expect ask(game, "forecast Yorick") == """
     Each chick of Yorick, as estimated from the studbook:
     Mate    Clean lace  Clean muffs  Clean crest  Champion
-    Winnie  56%         49%          59%          1%
-    Xenia   14%         49%          59%          <1%
+    Winnie  56%         48%          59%          1%
+    Xenia   14%         48%          59%          <1%
     """
   expect ask(game, "forecast Yorick Winnie") == """
     The chicks of Yorick and Winnie, as estimated from the studbook:
@@ -295,12 +295,12 @@ test "the forecast of a champion, in the fourth year" {
     red          50%         94%
     muffs        25%         68%
     half muffs   50%         94%
-    webbed       7%          19%
+    webbed       7%          20%
     pearl        25%         68%
     crest        32%         61%
     wry          14%         38%
     clean lace   56%         95%
-    clean muffs  49%         82%
+    clean muffs  48%         82%
     clean crest  59%         96%
     champion     1%          4%
     """
