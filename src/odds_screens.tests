@@ -516,3 +516,12 @@ test "the chicks of two cleared parents are cleared, whether they hatch before t
   expect ["Alfie", "Flora", "Gus", "Hugo"].map(bird => charted_wry(hatched_first, bird))
     == ["<5%", "-", "<5%", "<5%"]
 }
+
+test "a hen almost surely carries what her chick must, once its sire has been cleared" {
+  var game = Game.new(23)
+  play(edit game, ["pair Cedric Flora 6", "hatch", "show"])
+  play(edit game, ["pair Cedric Dot 6", "sell Edgar Greta Ivy June Kit Lottie", "hatch", "show"])
+  play(edit game, ["pair Hugo Dot 2", "sell Quill Rosa", "hatch"])
+  expect ["Cedric", "Flora"].map(bird => charted_wry(game, bird)) == ["<5%", ">90%"]
+  expect ask(game, "odds Flora").lines().has("wry     1%       99%       never")
+}
