@@ -1,5 +1,6 @@
 // Compares each printed `sure` and `never` with the birds' real genes, and with the studbook.
 import random
+import ./chart
 import ./genes { Gene, Genome, neighbor }
 import ./helpers { genome }
 import ./loft { true_genome }
@@ -116,4 +117,22 @@ test "selling the other birds changes no chance" (seed: u32) {
   }
 
   expect questions.map(line => ask(game, line)) == before
+}
+
+test "a count that the studbook has deduced weighs as much as a lab result, for every bird" (
+  seed: u32,
+) {
+  var rng = random.new(seed)
+  game = random_game(seed, edit rng)
+  records = game.loft.records
+  var confirmed = copy records
+  for id, edit record in confirmed {
+    for gene in Gene.all {
+      page = deduce(records, id, gene).copies
+      if page.least == page.most { record.tests[Int(gene)] = page.least }
+    }
+  }
+
+  birds = List.filled_by(records.size, id => Size(id))
+  expect chart.draw_odds(confirmed, birds) == chart.draw_odds(records, birds)
 }
