@@ -52,9 +52,10 @@ None.
      the map's crossovers.
   3. Each pair that the bird's studbook page now rules out is struck out, and the rest are scaled to
      total one. These are its pedigree odds.
-  4. For each mate that it has had, each pair's weight is multiplied by the chance of the looks and
-     lab results of all their chicks together, given that pair and the mate's pedigree odds, and
-     they're scaled again. These are its final odds.
+  4. For each mate that it has had, each pair's weight is multiplied by the chance that all their
+     chicks would fit their studbook pages as they now stand, given that pair and the mate's pedigree
+     odds, and they're scaled again. These are its final odds. A chick fits if step 3 wouldn't strike
+     out its pair of strands.
 - Steps 2 to 4 are then done a second time, oldest bird first. Where that round needs the odds of a
   sire, a dam or a mate, it takes that bird's second-round pedigree odds, multiplies them by the first
   round's step 4 chance for each of its mates but the one in the pair at hand, and scales them to

@@ -5,11 +5,11 @@ import ./chance {
   Chance, Rounding, Tally, admits, has_weight, product, products, shortened, weighted_sum,
 }
 import ./genes { Copies, Gene, Genome, Genotype, inherits, is_ordinary }
-import ./records { Id, Parents, Record, agrees_with, explains }
+import ./records { Id, Parents, Record, explains }
 import ./strands {
   Chromosome, Makeup, can_pass, can_raise, chick_can_be_raised, from_dam, from_sire, genotype,
-  haplotype_count, has_clean_strand, in_stock, look_of, makeup_count, makeup_is_faithful, makeup_of,
-  makeups_where, passed_on, raised,
+  haplotype_count, has_clean_strand, in_stock, makeup_count, makeup_of, makeups_where, passed_on,
+  raised,
 }
 import ./studbook { Certainty, Finding, deduce, is_clean, is_true_of }
 
@@ -100,23 +100,26 @@ pub fn estimate(records: [Record], birds: [Id]) -> List<Odds> uses nothing {
 // What the chicks of one pair say of one of its birds: step 4's chance for each of its makeups.
 data Clue { parents: Parents, chances: Weights }
 
-// Each bird's pedigree odds in one round, and its clues from the round before, if there was one.
-data Round { pedigree: List<Weights>, clues: List<List<Clue>> }
+// What one round knows of each bird, on one chromosome.
+data Round {
+  pages: List<List<Makeup>>,  // the makeups that its studbook page leaves open
+  clues: List<List<Clue>>,    // from the round before, so the first round has none
+  pedigree: List<Weights> = [],
+}
 
 spec fn keep(clues: [Clue], makeup: Makeup) -> Bool {
   every clue in clues { has_weight(clue.chances, makeup) }
 }
 
-spec fn are_true_clues(clues: [List<Clue>], truth: [Genome], on: Chromosome) -> Bool {
-  clues.size == truth.size
-    and every id in 0..clues.size { keep(clues[id], makeup_of(truth[id], on)) }
-}
-
 spec fn allows_all(round: Round, truth: [Genome], on: Chromosome) -> Bool {
-  are_true_clues(round.clues, truth, on)
+  round.pages.size == truth.size
+    and round.clues.size == truth.size
     and round.pedigree.size <= truth.size
-    and every id in 0..round.pedigree.size {
-      has_weight(round.pedigree[id], makeup_of(truth[id], on))
+    and every id in 0..truth.size {
+      spec real = makeup_of(truth[id], on)
+      round.pages[id].has(real)
+        and keep(round.clues[id], real)
+        and if id < round.pedigree.size { has_weight(round.pedigree[id], real) }
     }
 }
 
@@ -126,9 +129,9 @@ fn second_round(records: [Record], chromosome: Chromosome) -> Round {
   }
 
   pages = List.filled_by(records.size, id => fitting_page(records, id, chromosome))
-  first = pedigree_odds(records, chromosome, pages, List.filled(records.size, []))
+  first = weigh_pedigree(records, chromosome, Round { pages, clues: List.filled(records.size, []) })
   clues = List.filled_by(records.size, id => clues_to(records, chromosome, first, id))
-  pedigree_odds(records, chromosome, pages, clues)
+  weigh_pedigree(records, chromosome, Round { pages, clues })
 }
 
 // The odds that stand for one bird of a pair. They leave out that pair's own chicks, which would
@@ -146,26 +149,16 @@ fn Round.apart_from(self, parents: Parents, id: Id) -> Weights {
   weights
 }
 
-spec fn are_true_pages(pages: [List<Makeup>], truth: [Genome], on: Chromosome) -> Bool {
-  pages.size == truth.size and every id in 0..pages.size { pages[id].has(makeup_of(truth[id], on)) }
-}
-
 // Steps 1 to 3, for every bird.
-fn pedigree_odds(
-  records: [Record],
-  chromosome: Chromosome,
-  pages: [List<Makeup>],
-  take clues: List<List<Clue>>,
-) -> Round {
+fn weigh_pedigree(records: [Record], chromosome: Chromosome, take round: Round) -> Round {
+  require round.pedigree.is_empty()
+
   claim every truth: List<Genome> {
-    if explains(truth, records)
-        and are_true_pages(pages, truth, chromosome)
-        and are_true_clues(old clues, truth, chromosome) {
+    if explains(truth, records) and allows_all(old round, truth, chromosome) {
       allows_all(result, truth, chromosome)
     }
   }
 
-  var round = Round { pedigree: [], clues }
   for id, record in records {
     expected = match record.parents {
       some(parents) => bred(
@@ -176,7 +169,7 @@ fn pedigree_odds(
       none => ordinary(chromosome)
     }
 
-    round.pedigree.push(shortened(struck_out(expected, pages[id])))
+    round.pedigree.push(shortened(struck_out(expected, round.pages[id])))
   }
 
   round
@@ -303,7 +296,7 @@ fn clues_to(records: [Record], chromosome: Chromosome, round: Round, id: Id) -> 
   matings(records, id).map(parents => {
     is_sire = parents.sire == id
     mate = round.apart_from(parents, if is_sire { parents.dam } else { parents.sire })
-    seen = sightings(records, chromosome, parents)
+    seen = sightings(records, chromosome, round, parents)
     chances = likelihoods(round.pedigree[id], is_sire, mate, chromosome, seen)
     Clue { parents, chances: shortened(chances) }
   })
@@ -339,19 +332,26 @@ spec fn are_of(seen: [Sighting], truth: [Genome], parents: Parents, on: Chromoso
   }
 }
 
-fn sightings(records: [Record], chromosome: Chromosome, parents: Parents) -> List<Sighting> {
+fn sightings(
+  records: [Record],
+  chromosome: Chromosome,
+  round: Round,
+  parents: Parents,
+) -> List<Sighting> {
   claim every truth: List<Genome> {
-    if explains(truth, records) { are_of(result, truth, parents, chromosome) }
+    if explains(truth, records) and allows_all(round, truth, chromosome) {
+      are_of(result, truth, parents, chromosome)
+    }
   }
 
   var found = List<Sighting>()
   for id, record in records {
     if record.parents != parents { continue }
-    makeups = makeups_where(makeup => fits(record, chromosome, makeup))
+    makeups = round.pages[id]
 
     // The chick's real makeup is one of these, and its real parents gave it that.
     prove every truth: List<Genome> {
-      if explains(truth, records) {
+      if explains(truth, records) and allows_all(round, truth, chromosome) {
         makeups.has(makeup_of(truth[id], chromosome))
           and can_raise(
             makeup_of(truth[parents.sire], chromosome),
@@ -370,21 +370,6 @@ fn sightings(records: [Record], chromosome: Chromosome, parents: Parents) -> Lis
   }
 
   found
-}
-
-// Whether a bird of this makeup would have the record's looks and lab results.
-fn fits(record: Record, chromosome: Chromosome, makeup: Makeup) -> Bool {
-  claim every genome: Genome {
-    if agrees_with(genome, record) and makeup == makeup_of(genome, chromosome) { result }
-  } by {
-    makeup_is_faithful(genome, chromosome)
-  }
-
-  Gene.all.all(
-    gene => not chromosome.has(gene)
-      or (look_of(makeup, gene) == record.looks.at(gene)
-        and (record.tested(gene) is none or record.tested(gene) == genotype(makeup, gene).copies()))
-  )
 }
 
 // For each makeup that a bird might have, weighs the chance that it and its mate would raise these

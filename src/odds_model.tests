@@ -9,7 +9,7 @@ import ./odds_screens { ask }
 import ./play { is_really_clean, next_line }
 import ./records { Id, Record }
 import ./session { respond }
-import ./studbook { deduce }
+import ./studbook { Certainty, Finding, deduce }
 
 const chromosomes: List<List<Gene>> = [
   [:lace, :squint, :red],
@@ -69,6 +69,20 @@ fn chicks_of(genes: [Gene], sire: Spread, dam: Spread) -> Spread {
   paired(given_strands(genes, sire), given_strands(genes, dam))
 }
 
+type Page = List<(Gene, Finding)>
+
+fn page_of(records: [Record], genes: [Gene], id: Id) -> Page {
+  genes.map(gene => (gene, deduce(records, id, gene)))
+}
+
+fn fits(genome: Genome, page: Page) -> Bool {
+  page.all(
+    ((gene, found)) => found.copies.least <= genome.at(gene).copies() <= found.copies.most
+      and found.from_sire != [Certainty.must, :cannot][genome.at(gene).from_sire]
+      and found.from_dam != [Certainty.must, :cannot][genome.at(gene).from_dam]
+  )
+}
+
 // Step 4's chance, for a bird, its mate and each pair of strands that the bird might have.
 type Broods = Map<(Id, Id), Map<Genome, F64>>
 
@@ -94,15 +108,8 @@ fn pedigree_odds(records: [Record], genes: [Gene], earlier: Broods) -> List<Spre
       none => paired(stock_strands(genes), stock_strands(genes))
     }
 
-    for gene in genes {
-      page = deduce(records, id, gene)
-      spread.retain(
-        ((genome, _)) => page.copies.least <= genome.at(gene).copies() <= page.copies.most
-          and page.from_sire != [studbook.Certainty.must, :cannot][genome.at(gene).from_sire]
-          and page.from_dam != [studbook.Certainty.must, :cannot][genome.at(gene).from_dam]
-      )
-    }
-
+    page = page_of(records, genes, id)
+    spread.retain(((genome, _)) => fits(genome, page))
     all.push(scaled(spread))
   }
 
@@ -113,36 +120,30 @@ fn share(spread: Spread, is_so: fn(Genome) -> Bool) -> F64 {
   spread.sum(((genome, weight)) => if is_so(genome) { weight } else { 0.0 })
 }
 
-fn is_seen_as(genome: Genome, record: Record, genes: [Gene]) -> Bool {
-  looks = genome.looks()
-  genes.all(
-    gene => looks.at(gene) == record.looks.at(gene)
-      and (record.tested(gene) else genome.at(gene).copies()) == genome.at(gene).copies()
-  )
+fn all_fit(genes: [Gene], sire: Genome, dam: Genome, pages: [Page]) -> F64 {
+  chicks = chicks_of(genes, [(sire, 1.0)], [(dam, 1.0)])
+  var chance = 1.0
+  for page in pages { chance *= share(chicks, chick => fits(chick, page)) }
+  chance
 }
 
 fn weigh_broods(records: [Record], genes: [Gene], pedigree: [Spread], earlier: Broods) -> Broods {
   var broods: Broods = Map()
   for parents in Set.of(records.filter_map(record => record.parents)) {
-    brood = records.filter(record => record.parents == parents)
+    brood =
+      List.filled_by(records.size, id => Size(id)).filter(id => records[id].parents == parents)
+    pages = brood.map(id => page_of(records, genes, id))
     for (id, mate) in [(parents.sire, parents.dam), (parents.dam, parents.sire)] {
       others = with_broods(pedigree[mate], earlier, mate, id)
-      broods[(id, mate)] = Map.of(
-        pedigree[id],
-        ((own, _)) => (
-          own,
-          others.sum(((other, weight)) => {
-            (sire, dam) = if id == parents.sire { (own, other) } else { (other, own) }
-            chicks = chicks_of(genes, [(sire, 1.0)], [(dam, 1.0)])
-            var chance = weight
-            for record in brood {
-              chance *= share(chicks, chick => is_seen_as(chick, record, genes))
-            }
+      var chances = Map<Genome, F64>()
+      for (own, _) in pedigree[id] {
+        chances[own] = others.sum(((other, weight)) => {
+          (sire, dam) = if id == parents.sire { (own, other) } else { (other, own) }
+          weight * all_fit(genes, sire, dam, pages)
+        })
+      }
 
-            chance
-          }),
-        ),
-      )
+      broods[(id, mate)] = chances
     }
   }
 
