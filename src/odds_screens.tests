@@ -525,3 +525,264 @@ test "a hen almost surely carries what her chick must, once its sire has been cl
   expect ["Cedric", "Flora"].map(bird => charted_wry(game, bird)) == ["<5%", ">90%"]
   expect ask(game, "odds Flora").lines().has("wry     1%       99%       never")
 }
+
+test "the odds and forecast of a hen whose chick must carry wry" {
+  var game = Game.new(23)
+  play(edit game, ["pair Cedric Flora 6", "hatch", "show"])
+  play(edit game, ["pair Cedric Dot 6", "sell Edgar Greta Ivy June Kit Lottie", "hatch", "show"])
+  play(edit game, ["pair Hugo Dot 2", "sell Quill Rosa", "hatch"])
+  expect ask(game, "odds") == """
+    Your loft, as estimated from the studbook:
+    Name   Sex  Pts | lace  squint red   | muffs webbed pearl | crest  wry
+    Alfie  cock  52 | SHOWS SHOWS  50%   | HALF  must   50%   | 50%    50%
+    Bess   hen   48 | SHOWS SHOWS  50%   | -     -      50%   | 50%    50%
+    Cedric cock  49 | -     -      <5%   | HALF  must   must  | <5%    <5%
+    Dot    hen   57 | -     -      SHOWS | HALF  must   must  | SHOWS  SHOWS
+    Flora  hen   45 | -     -      50%   | -     -      10%   | >90%   >90%
+    Hugo   cock  49 | -     -      10%   | HALF  must   40%   | must   40%
+    Mabel  hen   49 | -     -      must  | HALF  90%    70%   | must   must
+    Ned    cock  48 | -     -      must  | SHOWS SHOWS  70%   | must   must
+    Olive  hen   48 | -     -      must  | SHOWS SHOWS  70%   | must   must
+    Polly  hen   48 | -     -      must  | SHOWS SHOWS  70%   | must   must
+    Sadie  hen   64 | -     -      must  | HALF  90%    60%   | SHOWS* must
+    Tilly  hen   48 | -     -      must  | SHOWS SHOWS  50%   | must   must
+    SHOWS, HALF: you can see it   must: carries it unseen   %: might   -: can't
+    *: sure to have a clean strand, with the feather but not its flaw
+    """
+  expect ask(game, "odds Flora") == """
+    The genes of Flora, as estimated from the studbook:
+    Gene    No copy  One copy  Two copies
+    lace    sure     never     never
+    squint  sure     never     never
+    red     50%      50%       never
+    muffs   sure     never     never
+    webbed  sure     never     never
+    pearl   85%      15%       never
+    crest   1%       99%       never
+    wry     1%       99%       never
+    Clean strand: lace never, muffs never, crest never
+    """
+  expect ask(game, "odds Cedric") == """
+    The genes of Cedric, as estimated from the studbook:
+    Gene    No copy  One copy  Two copies
+    lace    sure     never     never
+    squint  sure     never     never
+    red     99%      1%        never
+    muffs   never    sure      never
+    webbed  never    sure      never
+    pearl   never    sure      never
+    crest   99%      1%        never
+    wry     99%      1%        never
+    Clean strand: lace never, muffs never, crest never
+    """
+  expect ask(game, "forecast Alfie Flora") == """
+    The chicks of Alfie and Flora, as estimated from the studbook:
+    Outcome      Each chick  At least one of 4
+    lace         60%         95%
+    squint       60%         95%
+    red          6%          17%
+    muffs        never       never
+    half muffs   50%         94%
+    webbed       never       never
+    pearl        2%          5%
+    crest        12%         34%
+    wry          12%         34%
+    clean lace   3%          12%
+    clean muffs  5%          19%
+    clean crest  9%          30%
+    champion     never       never
+    """
+}
+
+test "the odds and forecast of a chick of two cleared parents" {
+  var game = Game.new(4)
+  play(edit game, ["test Flora crest", "pair Alfie Bess 6", "hatch", "show"])
+  play(edit game, ["pair Alfie Flora 4", "sell Lottie Kitty June Ivor", "hatch"])
+  expect ask(game, "odds") == """
+    Your loft, as estimated from the studbook:
+    Name   Sex  Pts | lace  squint red   | muffs webbed pearl | crest wry
+    Alfie  cock  50 | -     -      SHOWS | -     -      30%   | <5%   <5%
+    Bess   hen   51 | SHOWS SHOWS  must  | -     -      40%   | SHOWS SHOWS
+    Cedric cock  49 | -     -      50%   | HALF  must   50%   | 50%   50%
+    Dot    hen   52 | SHOWS SHOWS  50%   | HALF  must   50%   | 50%   50%
+    Edgar  cock  48 | -     -      50%   | -     -      50%   | SHOWS SHOWS
+    Flora  hen   51 | SHOWS SHOWS  10%   | SHOWS SHOWS  40%   | -     -
+    Gus    cock  53 | SHOWS SHOWS  SHOWS | -     -      40%   | must  must
+    Hugo   cock  53 | SHOWS SHOWS  SHOWS | -     -      40%   | must  must
+    Monty  cock  52 | SHOWS SHOWS  must  | HALF  must   40%   | <5%   <5%
+    Ned    cock  37 | -     SHOWS  must  | HALF  must   40%   | <5%   <5%
+    Otto   cock  49 | -     -      must  | HALF  must   40%   | <5%   <5%
+    Percy  cock  52 | SHOWS SHOWS  must  | HALF  must   40%   | <5%   <5%
+    SHOWS, HALF: you can see it   must: carries it unseen   %: might   -: can't
+    *: sure to have a clean strand, with the feather but not its flaw
+    """
+  expect ask(game, "odds Monty") == """
+    The genes of Monty, as estimated from the studbook:
+    Gene    No copy  One copy  Two copies
+    lace    never    sure      never
+    squint  never    sure      never
+    red     never    sure      never
+    muffs   never    sure      never
+    webbed  never    sure      never
+    pearl   64%      36%       never
+    crest   >99%     <1%       never
+    wry     >99%     <1%       never
+    Clean strand: lace never, muffs never, crest <1%
+    """
+  expect ask(game, "forecast Monty Bess") == """
+    The chicks of Monty and Bess, as estimated from the studbook:
+    Outcome      Each chick  At least one of 4
+    lace         99%         >99%
+    squint       99%         >99%
+    red          25%         68%
+    muffs        never       never
+    half muffs   50%         94%
+    webbed       never       never
+    pearl        4%          10%
+    crest        <1%         <1%
+    wry          <1%         <1%
+    clean lace   4%          15%
+    clean muffs  5%          19%
+    clean crest  <1%         <1%
+    champion     never       never
+    """
+}
+
+test "a later test mating clears a chick, and selling that pair changes nothing" {
+  var game = Game.new(4)
+  play(edit game, ["test Flora crest", "pair Alfie Flora 2", "hatch"])
+  expect ask(game, "odds Gus") == """
+    The genes of Gus, as estimated from the studbook:
+    Gene    No copy  One copy  Two copies
+    lace    sure     never     never
+    squint  sure     never     never
+    red     never    sure      never
+    muffs   never    sure      never
+    webbed  never    sure      never
+    pearl   60%      40%       never
+    crest   75%      25%       never
+    wry     75%      25%       never
+    Clean strand: lace never, muffs never, crest 3%
+    """
+  play(edit game, ["show"])
+  play(edit game, ["sell Cedric Dot", "pair Alfie Bess 6", "hatch"])
+  cleared = """
+    The genes of Gus, as estimated from the studbook:
+    Gene    No copy  One copy  Two copies
+    lace    sure     never     never
+    squint  sure     never     never
+    red     never    sure      never
+    muffs   never    sure      never
+    webbed  never    sure      never
+    pearl   64%      36%       never
+    crest   >99%     <1%       never
+    wry     >99%     <1%       never
+    Clean strand: lace never, muffs never, crest <1%
+    """
+  expect ask(game, "odds Gus") == cleared
+  play(edit game, ["sell Alfie Bess"])
+  expect ask(game, "odds Gus") == cleared
+  expect ask(game, "odds") == """
+    Your loft, as estimated from the studbook:
+    Name   Sex  Pts | lace  squint red   | muffs webbed pearl | crest wry
+    Edgar  cock  48 | -     -      50%   | -     -      50%   | SHOWS SHOWS
+    Flora  hen   51 | SHOWS SHOWS  20%   | SHOWS SHOWS  50%   | -     -
+    Gus    cock  49 | -     -      must  | HALF  must   40%   | <5%   <5%
+    Hugo   cock  52 | SHOWS SHOWS  must  | HALF  must   40%   | <5%   <5%
+    Ivor   cock  48 | SHOWS SHOWS  must  | -     -      40%   | must  must
+    Jasper cock  53 | SHOWS SHOWS  SHOWS | -     -      40%   | must  must
+    Kit    cock  48 | SHOWS SHOWS  must  | -     -      40%   | must  must
+    Lottie hen   48 | SHOWS SHOWS  must  | -     -      40%   | must  must
+    Monty  cock  53 | SHOWS SHOWS  SHOWS | -     -      40%   | must  must
+    Ned    cock  48 | SHOWS SHOWS  must  | -     -      40%   | must  must
+    SHOWS, HALF: you can see it   must: carries it unseen   %: might   -: can't
+    *: sure to have a clean strand, with the feather but not its flaw
+    """
+}
+
+test "the odds of an inbred loft, before and after a lab test" {
+  var game = Game.new(8)
+  play(edit game, ["pair Cedric Flora", "pair Alfie Bess", "sell Dot Edgar", "hatch", "show"])
+  play(edit game, ["pair Cedric Flora", "pair Hugo Lottie"])
+  play(edit game, ["sell Alfie Bess Gus Ivor Jasper Kit Mabel Ned", "hatch", "show"])
+  play(edit game, ["pair Rufus Tilly", "pair Cedric Una"])
+  play(edit game, ["sell Flora Hugo Lottie Otto Polly Queeny Sadie Victor", "hatch", "show"])
+  play(edit game, ["pair Zeke Bonnie", "pair Xavier Tilly"])
+  play(edit game, ["sell Cedric Rufus Una Walter Yvette Amos Cora Duke", "hatch", "show"])
+  expect ask(game, "odds") == """
+    Your loft, as estimated from the studbook:
+    Name   Sex  Pts | lace   squint red   | muffs  webbed pearl | crest wry
+    Tilly  hen   57 | SHOWS  SHOWS  SHOWS | HALF   must   20%   | 20%   20%
+    Xavier cock  69 | SHOWS* -      SHOWS | HALF   must   50%   | 20%   20%
+    Zeke   cock  75 | SHOWS* -      must  | SHOWS* must   must  | 20%   20%
+    Bonnie hen   62 | SHOWS  SHOWS  SHOWS | HALF   must   SHOWS | 20%   20%
+    Ernie  cock  68 | SHOWS* -      must  | SHOWS  SHOWS  SHOWS | 20%   20%
+    Fern   hen   53 | -      -      SHOWS | SHOWS  SHOWS  must  | 20%   20%
+    Giles  cock  80 | SHOWS* -      must  | SHOWS* 90%    SHOWS | 20%   20%
+    Horace cock  63 | SHOWS  SHOWS  must  | SHOWS* 90%    must  | 20%   20%
+    Igor   cock  69 | SHOWS* -      SHOWS | HALF   90%    40%   | 20%   20%
+    Jonah  cock  57 | SHOWS  SHOWS  SHOWS | HALF   90%    40%   | 20%   20%
+    Kay    hen   54 | -      -      SHOWS | HALF   90%    40%   | 20%   20%
+    Lulu   hen   65 | -      -      SHOWS | SHOWS* 90%    40%   | 20%   20%
+    SHOWS, HALF: you can see it   must: carries it unseen   %: might   -: can't
+    *: sure to have a clean strand, with the feather but not its flaw
+    """
+  play(edit game, ["test Lulu pearl"])
+  expect ask(game, "odds") == """
+    Your loft, as estimated from the studbook:
+    Name   Sex  Pts | lace   squint red   | muffs  webbed pearl | crest wry
+    Tilly  hen   57 | SHOWS  SHOWS  SHOWS | HALF   must   40%   | 20%   20%
+    Xavier cock  69 | SHOWS* -      SHOWS | HALF   must   80%   | 20%   20%
+    Zeke   cock  75 | SHOWS* -      must  | SHOWS* must   must  | 20%   20%
+    Bonnie hen   62 | SHOWS  SHOWS  SHOWS | HALF   must   SHOWS | 20%   20%
+    Ernie  cock  68 | SHOWS* -      must  | SHOWS  SHOWS  SHOWS | 20%   20%
+    Fern   hen   53 | -      -      SHOWS | SHOWS  SHOWS  must  | 20%   20%
+    Giles  cock  80 | SHOWS* -      must  | SHOWS* 90%    SHOWS | 20%   20%
+    Horace cock  63 | SHOWS  SHOWS  must  | SHOWS* 90%    must  | 20%   20%
+    Igor   cock  69 | SHOWS* -      SHOWS | HALF   90%    40%   | 20%   20%
+    Jonah  cock  57 | SHOWS  SHOWS  SHOWS | HALF   90%    40%   | 20%   20%
+    Kay    hen   54 | -      -      SHOWS | HALF   90%    40%   | 20%   20%
+    Lulu   hen   65 | -      -      SHOWS | SHOWS* >90%   must  | 20%   20%
+    SHOWS, HALF: you can see it   must: carries it unseen   %: might   -: can't
+    *: sure to have a clean strand, with the feather but not its flaw
+    """
+  expect ask(game, "odds Cedric") == """
+    The genes of Cedric, as estimated from the studbook:
+    Gene    No copy  One copy  Two copies
+    lace    sure     never     never
+    squint  sure     never     never
+    red     never    sure      never
+    muffs   never    sure      never
+    webbed  never    sure      never
+    pearl   never    never     sure
+    crest   73%      27%       never
+    wry     73%      27%       never
+    Clean strand: lace never, muffs never, crest never
+    """
+  expect ask(game, "forecast Jonah") == """
+    Each chick of Jonah, as estimated from the studbook:
+    Mate    Clean lace  Clean muffs  Clean crest  Champion
+    Tilly   31%         14%          8%           <1%
+    Bonnie  31%         14%          8%           <1%
+    Fern    28%         10%          10%          <1%
+    Kay     28%         19%          9%           <1%
+    Lulu    28%         57%          9%           <1%
+    """
+  expect ask(game, "forecast Jonah Lulu 6") == """
+    The chicks of Jonah and Lulu, as estimated from the studbook:
+    Outcome      Each chick  At least one of 6
+    lace         74%         99%
+    squint       50%         98%
+    red          sure        sure
+    muffs        50%         98%
+    half muffs   50%         98%
+    webbed       21%         71%
+    pearl        9%          31%
+    crest        1%          4%
+    wry          1%          4%
+    clean lace   28%         62%
+    clean muffs  57%         99%
+    clean crest  9%          23%
+    champion     <1%         <1%
+    """
+}
