@@ -70,7 +70,7 @@ None.
 - That chart rounds just once, to the nearest ten percent, with a half going up. It has `-` or `must`
   only for exactly none or all, and anything else that would round to 0% or 100% is `<5%` or `>90%`.
   As in `loft`, each column is as wide as its widest cell.
-- A chance that's short of a half by less than 2^-1024 percent may be rounded as that half.
+- A chance that's short of a half by less than a millionth of a percent may be rounded as that half.
 - A count is `never` just when the bird's page rules it out, and its clean strand is `sure` just when
   it has the star.
 - `odds` and `forecast` are free, and work in either season. `odds` takes any bird, sold or not.

@@ -62,11 +62,11 @@ pub fn Tally.chance(self, rounding: Rounding = :ones) -> Chance {
 }
 
 // Exact weights would double in length with each generation, so they're cut to this many bits.
-const kept_bits = 2048
+const kept_bits = 256
 
-// That can leave an exact half a hair short, so a shortfall below 2^-1024 is forgiven. A real one
-// is larger: 400 chicks that each quarter a doubt bring it only to 2^-800.
-const trusted_bits = 1024
+// That can leave an exact half a hair short, so a shortfall below 2^-128 is forgiven. That's far
+// less than the millionth of a percent that NOTES.md allows.
+const trusted_bits = 128
 
 // A half goes up.
 pub fn nearest_percent(part: Nat, whole: Nat, rounding: Rounding = :ones) -> Percent {

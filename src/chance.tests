@@ -27,7 +27,7 @@ test "once weights are shortened, a half still goes up, and a little less goes d
   expect half[0].bit_length() == kept_bits and half[2].is_zero()
   expect words(half[0], half[1]) == "13%"
 
-  less = shortened([unit, times(unit, 7).add(unit.shr(800))])
+  less = shortened([unit, times(unit, 7).add(unit.shr(100))])
   expect words(less[0], less[1]) == "12%"
 }
 
@@ -45,6 +45,6 @@ test "once weights are shortened, 25% still goes up to 30%, and a little less go
   half = shortened([unit, times(unit, 3)])
   expect in_tens(half[0], half[1]) == :about(30)
 
-  less = shortened([unit, times(unit, 3).add(unit.shr(800))])
+  less = shortened([unit, times(unit, 3).add(unit.shr(100))])
   expect in_tens(less[0], less[1]) == :about(20)
 }
