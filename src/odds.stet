@@ -11,7 +11,7 @@ import ./strands {
   haplotype_count, has_clean_strand, in_stock, makeup_count, makeup_of, makeups_where, passed_on,
   raised,
 }
-import ./studbook { Certainty, Finding, deduce, is_clean, is_true_of }
+import ./studbook { Certainty, Finding, deduce_all, is_clean, is_true_of }
 
 // A weight for each makeup of one chromosome.
 pub type Weights = List<Nat>
@@ -128,7 +128,7 @@ fn second_round(records: [Record], chromosome: Chromosome) -> Round {
     if explains(truth, records) { allows_all(result, truth, chromosome) }
   }
 
-  pages = List.filled_by(records.size, id => fitting_page(records, id, chromosome))
+  pages = read_pages(records, chromosome)
   first = weigh_pedigree(records, chromosome, Round { pages, clues: List.filled(records.size, []) })
   clues = List.filled_by(records.size, id => clues_to(records, chromosome, first, id))
   weigh_pedigree(records, chromosome, Round { pages, clues })
@@ -234,22 +234,21 @@ fn struck_out(take weights: Weights, page: [Makeup]) -> Weights {
   weights
 }
 
-// The makeups that the bird's studbook page leaves open.
-fn fitting_page(records: [Record], id: Id, chromosome: Chromosome) -> List<Makeup> {
-  require id < records.size
-
-  claim every truth: List<Genome> {
-    if explains(truth, records) { result.has(makeup_of(truth[id], chromosome)) }
+// For each bird, the makeups that its studbook page leaves open.
+fn read_pages(records: [Record], chromosome: Chromosome) -> List<List<Makeup>> {
+  claim result.size == records.size and every id in 0..records.size, truth: List<Genome> {
+    if explains(truth, records) { result[id].has(makeup_of(truth[id], chromosome)) }
   }
 
-  var makeups = makeups_where(_ => true)
+  var pages = List.filled(records.size, makeups_where(_ => true))
   for gene in Gene.all {
     if not chromosome.has(gene) { continue }
-    finding = deduce(records, id, gene)
-    makeups.retain(makeup => not rules_out(finding, genotype(makeup, gene)))
+    for id, finding in deduce_all(records, gene) {
+      pages[id].retain(makeup => not rules_out(finding, genotype(makeup, gene)))
+    }
   }
 
-  makeups
+  pages
 }
 
 fn rules_out(finding: Finding, supposed: Genotype) -> Bool {

@@ -39,10 +39,32 @@ pub fn deduce(records: [Record], id: Id, gene: Gene) -> Finding uses nothing {
     if explains(truth, records) { is_true_of(result, truth[id].at(gene)) }
   }
 
-  neither = could_be(records, id, gene, Genotype { from_sire: 0, from_dam: 0 })
-  sire_only = could_be(records, id, gene, Genotype { from_sire: 1, from_dam: 0 })
-  dam_only = could_be(records, id, gene, Genotype { from_sire: 0, from_dam: 1 })
-  both = could_be(records, id, gene, Genotype { from_sire: 1, from_dam: 1 })
+  finding(records, settled(records, gene), id)
+}
+
+// Returns every bird's finding, much sooner than asking for each in turn.
+pub fn deduce_all(records: [Record], gene: Gene) -> List<Finding> uses nothing {
+  claim result.size == records.size and every id in 0..records.size, truth: List<Genome> {
+    if explains(truth, records) { is_true_of(result[id], truth[id].at(gene)) }
+  }
+
+  known = settled(records, gene)
+  List.filled_by(records.size, id => finding(records, known, id))
+}
+
+fn finding(records: [Record], known: Sheets, id: Id) -> Finding {
+  require id < records.size
+
+  claim every truth: List<Genome>, gene: Gene {
+    if explains(truth, records) and both_allow(known, truth, gene) {
+      is_true_of(result, truth[id].at(gene))
+    }
+  }
+
+  neither = could_be(records, known, id, Genotype { from_sire: 0, from_dam: 0 })
+  sire_only = could_be(records, known, id, Genotype { from_sire: 1, from_dam: 0 })
+  dam_only = could_be(records, known, id, Genotype { from_sire: 0, from_dam: 1 })
+  both = could_be(records, known, id, Genotype { from_sire: 1, from_dam: 1 })
   one = sire_only or dam_only
   if not (neither or one or both) { panic("the records are of real birds") }
 
@@ -98,37 +120,75 @@ spec fn allows_all(sheet: [Bounds], truth: [Genome], gene: Gene) -> Bool {
   sheet.size == truth.size and every id in 0..sheet.size { allows(sheet[id], truth[id].at(gene)) }
 }
 
-// When the bounds settle without a contradiction, the genotype really is possible: give one copy to
-// every bird whose bounds allow it, and each family obeys Mendel's rule.
-fn could_be(records: [Record], id: Id, gene: Gene, genotype: Genotype) -> Bool {
-  require id < records.size
+// Every bird's bounds for a gene, and for the gene beside it. Ordinary stock ties a feather to its
+// flaw, so the two are worked out together.
+data Sheets { own: List<Bounds>, beside: List<Bounds> }
 
+spec fn both_allow(sheets: Sheets, truth: [Genome], gene: Gene) -> Bool {
+  allows_all(sheets.own, truth, gene) and allows_all(sheets.beside, truth, neighbor(gene) else gene)
+}
+
+// What follows from the records, with nothing supposed.
+fn settled(records: [Record], gene: Gene) -> Sheets {
   claim every truth: List<Genome> {
-    if explains(truth, records) and truth[id].at(gene) == genotype { result }
+    if explains(truth, records) { both_allow(result, truth, gene) }
   }
 
-  // Ordinary stock ties a feather to its flaw, so the two are worked out together.
-  beside = neighbor(gene) else gene
-  var sheet = observed(records, gene), sheet_beside = observed(records, beside)
-  sheet[id].narrow(Bounds { least: genotype.copies(), most: genotype.copies() })
+  var sheets = Sheets {
+    own: observed(records, gene),
+    beside: observed(records, neighbor(gene) else gene),
+  }
+
+  if not settle(edit sheets, records) { panic("the records are of real birds") }
+  sheets
+}
+
+// When the bounds settle without a contradiction, the genotype really is possible: give one copy to
+// every bird whose bounds allow it, and each family obeys Mendel's rule.
+fn could_be(records: [Record], known: Sheets, id: Id, genotype: Genotype) -> Bool {
+  require id < records.size
+
+  claim every truth: List<Genome>, gene: Gene {
+    if explains(truth, records)
+        and both_allow(known, truth, gene)
+        and truth[id].at(gene) == genotype {
+      result
+    }
+  }
+
+  if not known.own[id].least <= genotype.copies() <= known.own[id].most { return false }
+  var sheets = copy known
+  sheets.own[id].narrow(Bounds { least: genotype.copies(), most: genotype.copies() })
   if records[id].parents is some(parents) {
-    sheet[parents.sire].narrow(able_to_give(genotype.from_sire, genotype.from_sire))
-    sheet[parents.dam].narrow(able_to_give(genotype.from_dam, genotype.from_dam))
+    sheets.own[parents.sire].narrow(able_to_give(genotype.from_sire, genotype.from_sire))
+    sheets.own[parents.dam].narrow(able_to_give(genotype.from_dam, genotype.from_dam))
+  }
+
+  // What's known has settled already.
+  sheets.own == known.own or settle(edit sheets, records)
+}
+
+// Follows the consequences until there are no more. Returns false if they contradict each other.
+fn settle(edit sheets: Sheets, records: [Record]) -> Bool {
+  claim every truth: List<Genome>, gene: Gene {
+    if explains(truth, records) and both_allow(old sheets, truth, gene) {
+      result and both_allow(sheets, truth, gene)
+    }
   }
 
   loop {
-    invariant every truth: List<Genome> {
-      if explains(truth, records) and truth[id].at(gene) == genotype {
-        allows_all(sheet, truth, gene) and allows_all(sheet_beside, truth, beside)
+    invariant every truth: List<Genome>, gene: Gene {
+      if explains(truth, records) and both_allow(old sheets, truth, gene) {
+        both_allow(sheets, truth, gene)
       }
     }
 
-    if has_contradiction(sheet) or has_contradiction(sheet_beside) { return false }
-    before = (copy sheet, copy sheet_beside)
-    narrow_families(edit sheet, records)
-    narrow_families(edit sheet_beside, records)
-    tie_ordinary_stock(edit sheet, edit sheet_beside, records)
-    if before.0 == sheet and before.1 == sheet_beside { return true }
+    if has_contradiction(sheets.own) or has_contradiction(sheets.beside) { return false }
+    before = copy sheets
+    narrow_families(edit sheets.own, records)
+    narrow_families(edit sheets.beside, records)
+    tie_ordinary_stock(edit sheets.own, edit sheets.beside, records)
+    if sheets == before { return true }
   }
 }
 

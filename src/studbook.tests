@@ -189,8 +189,10 @@ fn random_pedigree(seed: Int, is_linked: Bool) -> List<Record> {
 
 test "the studbook finds exactly what trying every possibility finds" (seed: u32) {
   records = random_pedigree(seed, is_linked: each(true, false))
-  for id in 0..records.size {
-    for gene in Gene.all { expect deduce(records, id, gene) == model(records, id, gene) }
+  for gene in Gene.all {
+    found = List.filled_by(records.size, id => model(records, id, gene))
+    for id in 0..records.size { expect deduce(records, id, gene) == found[id] }
+    expect deduce_all(records, gene) == found
   }
 }
 
