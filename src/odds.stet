@@ -97,13 +97,13 @@ pub fn estimate(records: [Record], birds: [Id]) -> List<Odds> uses nothing {
   })
 }
 
-// What the chicks of one pair say of one of its birds: step 4's chance for each of its makeups.
+// What some of a bird's chicks say of it: step 4's chance for each of its makeups.
 data Clue { parents: Parents, chances: Weights }
 
 // What one round knows of each bird, on one chromosome.
 data Round {
-  pages: List<List<Makeup>>,  // the makeups that its studbook page leaves open
-  clues: List<List<Clue>>,    // from the round before, so the first round has none
+  pages: List<List<Makeup>>,    // the makeups that its studbook page leaves open
+  elsewhere: List<List<Clue>>,  // for each of its pairs, what the others said in the round before
   pedigree: List<Weights> = [],
 }
 
@@ -113,12 +113,12 @@ spec fn keep(clues: [Clue], makeup: Makeup) -> Bool {
 
 spec fn allows_all(round: Round, truth: [Genome], on: Chromosome) -> Bool {
   round.pages.size == truth.size
-    and round.clues.size == truth.size
+    and round.elsewhere.size == truth.size
     and round.pedigree.size <= truth.size
     and every id in 0..truth.size {
       spec real = makeup_of(truth[id], on)
       round.pages[id].has(real)
-        and keep(round.clues[id], real)
+        and keep(round.elsewhere[id], real)
         and if id < round.pedigree.size { has_weight(round.pedigree[id], real) }
     }
 }
@@ -129,9 +129,33 @@ fn second_round(records: [Record], chromosome: Chromosome) -> Round {
   }
 
   pages = read_pages(records, chromosome)
-  first = weigh_pedigree(records, chromosome, Round { pages, clues: List.filled(records.size, []) })
-  clues = List.filled_by(records.size, id => clues_to(records, chromosome, first, id))
-  weigh_pedigree(records, chromosome, Round { pages, clues })
+  nothing = List<List<Clue>>.filled(records.size, [])
+  first = weigh_pedigree(records, chromosome, Round { pages, elsewhere: nothing })
+  elsewhere =
+    List.filled_by(records.size, id => all_but_each(clues_to(records, chromosome, first, id)))
+  weigh_pedigree(records, chromosome, Round { pages, elsewhere })
+}
+
+// Puts the product of all the other clues in place of each. It multiplies the earlier ones by the
+// later ones, so that the time doesn't grow with the square of a bird's mates.
+fn all_but_each(clues: [Clue]) -> List<Clue> {
+  claim every makeup: Makeup {
+    if keep(clues, makeup) { keep(result, makeup) }
+  }
+
+  even = List.filled(makeup_count, Nat.from_u64(1))
+  var others = List<Clue>(), earlier = copy even, later = copy even
+  for clue in clues {
+    others.push(Clue { parents: clue.parents, chances: earlier })
+    earlier = shortened(products(earlier, clue.chances))
+  }
+
+  for at, clue in reverse clues {
+    others[at].chances = shortened(products(others[at].chances, later))
+    later = shortened(products(later, clue.chances))
+  }
+
+  others
 }
 
 // The odds that stand for one bird of a pair. They leave out that pair's own chicks, which would
@@ -141,12 +165,10 @@ fn Round.apart_from(self, parents: Parents, id: Id) -> Weights {
     if allows_all(self, truth, on) { has_weight(result, makeup_of(truth[id], on)) }
   }
 
-  var weights = copy @pedigree[id]
-  for clue in @clues[id] {
-    if clue.parents != parents { weights = shortened(products(weights, clue.chances)) }
+  match @elsewhere[id].first_where(clue => clue.parents == parents) {
+    some(clue) => shortened(products(@pedigree[id], clue.chances))
+    none => @pedigree[id]
   }
-
-  weights
 }
 
 // Steps 1 to 3, for every bird.

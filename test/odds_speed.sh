@@ -67,4 +67,5 @@ play("one pair for life", [6], lambda cocks, hens, _: (cocks, hens))
 play("the first birds in turn", [2, 2, 2], in_turn)
 play("nearly every bird an ancestor", [2, 2, 2], lambda cocks, hens, _: (cocks[::-1], hens[::-1]))
 play("bred cocks with new mates each year", [2, 2, 2], old_cocks_young_hens)
+play("one cock with a new mate whenever he can", [1], old_cocks_young_hens)
 END
