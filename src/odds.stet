@@ -146,11 +146,19 @@ fn all_but_each(clues: [Clue]) -> List<Clue> {
   even = List.filled(makeup_count, Nat.from_u64(1))
   var others = List<Clue>(), earlier = copy even, later = copy even
   for clue in clues {
+    invariant every makeup: Makeup {
+      if keep(clues, makeup) { keep(others, makeup) and has_weight(earlier, makeup) }
+    }
+
     others.push(Clue { parents: clue.parents, chances: earlier })
     earlier = shortened(products(earlier, clue.chances))
   }
 
   for at, clue in reverse clues {
+    invariant every makeup: Makeup {
+      if keep(clues, makeup) { keep(others, makeup) and has_weight(later, makeup) }
+    }
+
     others[at].chances = shortened(products(others[at].chances, later))
     later = shortened(products(later, clue.chances))
   }
