@@ -1,7 +1,9 @@
 # Notes
 
 ## Open questions
-None.
+- Should the other lists of names be shortened too, as a sale's is? The ticket says that all other
+  replies stay the same, so they aren't. But once names have two digits, after some 700 birds, the
+  line of `hatch` that names a brood of six can be 85 columns wide.
 
 ## Rules that must always hold
 1. Every chick gets exactly one copy of each gene from each parent.
@@ -20,6 +22,8 @@ None.
 12. Odds and forecasts use only what I have observed, and a sale changes none of the chances.
 13. Asking for odds or a forecast changes nothing, not even my later luck.
 14. In the chart of odds, every perched bird has one row, and the chances in that row are its own.
+15. Replies to `odds`, `forecast` and an accepted `sell` fit 80 columns, and come within a second in
+    a game of 50 years and 400 birds.
 
 ## Other rules
 - What's observed is each bird's sex, parents and looks, and the results of lab tests. The studbook
@@ -75,4 +79,3 @@ None.
   it has the star.
 - `odds` and `forecast` are free, and work in either season. `odds` takes any bird, sold or not.
   `forecast` refuses what `pair` does, in the same words, but ignores the season, pairs and room.
-- Their replies fit 80 columns, and come within a second in a game of 50 years and 400 birds.

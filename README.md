@@ -67,12 +67,21 @@ And `forecast Hugo` prints:
     Mabel  8%          5%           52%          never
 
 `sure` and `never` mean just that, and anything short of them is at most `>99%` or at least `<1%`.
-**The percentages are estimates.** They come from a bird's ancestors, its studbook page and its own
-chicks, by the rule in NOTES.md. They leave out:
+**The percentages are estimates.** They come from the studbook pages of a bird, its ancestors and its
+chicks, and from the other broods of its mates and its ancestors, by the rule in NOTES.md.
+
+**They run high in an inbred loft.** After 4 to 16 years of breeding the two best pairs, only about 7%
+of the chart's `20%` cells are carriers, and about 17% of its `30%` cells.
+
+The estimate still leaves out:
 - Inbreeding. A sire and a dam are weighed as if unrelated, though they may share an ancestor's strand.
-- What brothers, sisters, grandchicks and a mate's other broods make likelier. Those count only when
-  they settle something on a studbook page.
-- That the first birds and the market's are dealt a fixed number of each gene.
+- What a bird's full brothers and sisters make likelier, and what its grandchicks do. Those count for
+  it only when they settle something on a studbook page. So a chick's chance can still be higher than
+  its parents' together.
+- News from distant relatives, since there are only two rounds. So the parents of a `must` bird can
+  still total under 100%, though that's rare.
+- That the first birds and the market's are dealt a fixed number of each gene, which a player is
+  never told.
 
 ## What's proved
 These hold for every line that gets a reply. They're about what happens in the game and what the
@@ -124,8 +133,12 @@ that you named, is only tested. So are all the percentages.
 - That odds and forecasts follow the rule in NOTES.md, and are rounded as it says. In random games
   they're compared with a plain model, and each `never` and `sure` with the studbook. The chart of
   odds is also compared with the loft's, from which it may differ only at a `?`.
-- That they fit 80 columns, and come within a second in games of 400 birds. With 1,800 birds they
-  can take five.
+- That a bird's family counts for it. In small families with no inbreeding, the odds of a pair and its
+  only chick are compared with their true chances. In random games, a count that the studbook has
+  deduced has to weigh just as much as a lab result.
+- That odds and forecasts fit 80 columns, and come within a second in games of 400 birds. With 1,800
+  birds they can take five.
+- That a sale's reply fits 80 columns, and names the birds whenever there's room.
 - That no reply or price depends on a gene that you haven't seen. Each line of a random game is
   also given to a twin, whose birds have other genes that fit the same records.
 - The words and pictures. Printed charts, pages, lab results and news are read back and compared
@@ -149,4 +162,5 @@ In src/, `genes` is inheritance, and `loft` holds the birds and keeps their geno
 `odds` weighs the `strands` that a bird might have, `forecast` combines two birds' odds, and `chance`
 does their arithmetic. `game` adds the seasons and coins, `session` answers one line, and the rest
 read commands or draw screens. `typed` says what a line orders, for the claims alone. play.tests,
-model.tests, replies.tests, odds_model.tests and certainties.tests play random games.
+model.tests, replies.tests, odds_model.tests and certainties.tests play random games, and
+families.tests breeds random families.
