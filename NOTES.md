@@ -1,31 +1,29 @@
 # Notes
 
 ## Open questions
-- Should the other lists of names be shortened too, as a sale's is? The ticket says that all other
-  replies stay the same, so they aren't. But once names have two digits, after some 700 birds, the
-  line of `hatch` that names a brood of six can be 85 columns wide.
+There are none.
 
 ## Rules that must always hold
 1. Every chick gets exactly one copy of each gene from each parent.
-2. The studbook uses only what I have observed.
-3. The studbook never calls something certain unless it's true.
-4. Selling a bird never erases its ancestry.
-5. My loft never holds more than twelve birds, and no bird leaves it unless I sell it.
-6. Neighboring genes usually travel together, but a crossover can always part them.
-7. The show scores only what's visible, and no bird that shows a flaw is ever champion. A champion
+2. Neighboring genes usually travel together, but a crossover can always part them.
+3. Each pair raises just the number of chicks that the player asked of it.
+4. The loft never holds more than twelve birds, and no bird leaves it unless the player sells it.
+5. The studbook, the odds and the forecasts use only what the player has observed.
+6. None of them calls something certain unless it's true. What's called `sure` is always so, and
+   what's called `never` never is, of the real bird and of any chick that the pair could raise.
+7. A bird gets a star whenever the records make it sure to have a clean strand.
+8. No record is ever lost. A lab result is kept for good, and selling a bird neither erases its
+   ancestry nor changes any of the chances.
+9. The show scores only what's visible, and no bird that shows a flaw is ever champion. A champion
    may carry a hidden one.
-8. A lab result that I paid for is never lost.
-9. A bird gets a star whenever the records make it sure to have a clean strand.
-10. Each pair raises just the number of chicks that I asked of it.
-11. What's called `sure` is always so, and what's called `never` never is, of the real bird and of
-    any chick that the pair could raise.
-12. Odds and forecasts use only what I have observed, and a sale changes none of the chances.
-13. Asking for odds or a forecast changes nothing, not even my later luck.
-14. In the chart of odds, every perched bird has one row, and the chances in that row are its own.
-15. Replies to `odds`, `forecast` and an accepted `sell` fit 80 columns, and come within a second in
+10. Asking for odds or a forecast changes nothing, not even the player's later luck.
+11. In the chart of odds, every perched bird has one row, and the chances in that row are its own.
+12. Replies to `odds`, `forecast` and an accepted `sell` fit 80 columns, and come within a second in
     a game of 50 years and 400 birds.
 
 ## Other rules
+
+### The birds
 - What's observed is each bird's sex, parents and looks, and the results of lab tests. The studbook
   also knows what the introduction says: in ordinary stock, which is the first six birds and the
   market's, a feather and its flaw are always on the same strand.
@@ -33,12 +31,16 @@
   and on three of the eight strands in each year's market, so no gene is ever lost for good. The
   studbook and the odds don't count those cards, since a player is never told of them.
 - No gene is sex-linked.
+- Names are never reused, and may be typed in any case. After 78 birds they gain a number.
+
+### The year
 - The player can't lose. Birds don't age, and the years have no limit.
 - A pair is a cock and a hen, however closely related, and lasts one spring. It can be asked for 1 to
   6 chicks, and raises 4 if no number was given. They can breed next year.
 - A pair is refused if the paired birds and their chicks alone would need more than twelve perches.
 - A paired bird can't be sold. A sale of several birds is refused whole if any one is refused.
 - A sale's reply names the birds, unless the line would then pass 80 columns. Then it counts them.
+  No other list of names is shortened.
 - Selling, buying and lab tests are allowed in either season. Hatching with no pairs skips a summer.
 - The show takes the best-looking bird, or the youngest of several, and it wins a tie with a rival.
   Rivals improve over the years, but never breed a champion. Play goes on after the player does.
@@ -46,36 +48,41 @@
   and 3 for places. A bird sells for 1 coin, and 1 more for each 25 points. The market asks 10 more.
 - A lab test costs 12 coins, and counts a perched bird's copies of one gene, without saying which
   strand they're on. It's refused, at no cost, if the studbook already knows the count.
-- Names are never reused, and may be typed in any case. After 78 birds they gain a number.
 - The end of the input ends the game, as `quit` does.
-- For each chromosome, the odds weigh every pair of strands that a bird might have, from its sire and
-  from its dam:
-  1. In ordinary stock, each strand independently has the feather with its flaw one time in three,
-     and, independently, any color one time in three.
-  2. A bred bird's strands come independently from its sire and its dam, by their pedigree odds and
-     the map's crossovers.
-  3. Each pair that the bird's studbook page now rules out is struck out, and the rest are scaled to
-     total one. These are its pedigree odds.
-  4. For each mate that it has had, each pair's weight is multiplied by the chance that all their
-     chicks would fit their studbook pages as they now stand, given that pair and the mate's pedigree
-     odds, and they're scaled again. These are its final odds. A chick fits if step 3 wouldn't strike
-     out its pair of strands.
-- Steps 2 to 4 are then done a second time, oldest bird first. Where that round needs the odds of a
-  sire, a dam or a mate, it takes that bird's second-round pedigree odds, multiplies them by the first
-  round's step 4 chance for each of its mates but the one in the pair at hand, and scales them to
-  total one. `odds` and `forecast` use the second round's final odds.
-- In a forecast, the whole brood comes from the same parents' strands, whichever those are.
+
+### The rule for the odds
+For each chromosome, the odds weigh every makeup that a bird might have. A makeup is a pair of
+strands, one from its sire and one from its dam. There are two rounds. Each does steps 1 to 3 for
+every bird, oldest first, and then step 4. `odds` and `forecast` use the second round's final odds.
+1. In ordinary stock, each strand independently has the feather with its flaw one time in three,
+   and, independently, any color one time in three.
+2. A bred bird's strands come independently from its sire and its dam, by their odds as parents and
+   the map's crossovers.
+3. Each makeup that the bird's studbook page now rules out is struck out, and the rest are scaled to
+   total one. These are its pedigree odds.
+4. Each mate that it has had gives a clue. For each makeup, that's the chance that all their chicks
+   would fit their studbook pages as they now stand, given that makeup and the mate's odds as a
+   parent. A chick fits if step 3 wouldn't strike out its makeup. The pedigree odds are multiplied
+   by every clue, and scaled again. These are its final odds.
+
+The rounds differ only in a bird's odds as a parent. In the first, they're its pedigree odds. In the
+second, they're its second-round pedigree odds, multiplied by its first-round clue from each of its
+mates but the one in the pair at hand, and scaled to total one.
+
+In a forecast, the whole brood comes from the same parents' strands, whichever those are.
+
+### Printing the odds
+- `odds` and `forecast` are free, and work in either season. `odds` takes any bird, sold or not.
+  `forecast` refuses what `pair` does, in the same words, but ignores the season, pairs and room.
 - `odds NAME` and `forecast` print a chance as the nearest whole percent, with a half going up. It's
   `never` or `sure` only if it's exactly none or all, and anything else that would round to 0% or
   100% is `<1%` or `>99%`.
-- `odds` with no name prints the loft's chart under a title, with its legend but no hints or pairs.
-  Each gene that doesn't show has the chance of at least one copy, by the same final odds. With no
-  birds, it says only that the loft is empty.
-- That chart rounds just once, to the nearest ten percent, with a half going up. It has `-` or `must`
-  only for exactly none or all, and anything else that would round to 0% or 100% is `<5%` or `>90%`.
-  As in `loft`, each column is as wide as its widest cell.
-- A chance that's short of a half by less than a millionth of a percent may be rounded as that half.
 - A count is `never` just when the bird's page rules it out, and its clean strand is `sure` just when
   it has the star.
-- `odds` and `forecast` are free, and work in either season. `odds` takes any bird, sold or not.
-  `forecast` refuses what `pair` does, in the same words, but ignores the season, pairs and room.
+- `odds` with no name prints the loft's chart under a title, with its legend but no hints or pairs.
+  Each gene that doesn't show has the chance of at least one copy. With no birds, it says only that
+  the loft is empty.
+- That chart rounds just once, to the nearest ten percent, with a half going up. It has `-` or `must`
+  only for exactly none or all, and anything else that would round to 0% or 100% is `<5%` or `>90%`.
+- In every chart, each column is as wide as its widest cell.
+- A chance that's short of a half by less than a millionth of a percent may be rounded as that half.
