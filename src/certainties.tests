@@ -2,12 +2,11 @@
 import random
 import ./chart
 import ./genes { Gene, Genome, neighbor }
-import ./helpers { genome }
+import ./helpers/birds { genome, is_really_clean }
+import ./helpers/games { ask }
 import ./loft { true_genome }
 import ./names { name }
 import ./odds_model { chart_cells, clean_strands, random_game, rows_of }
-import ./odds_screens { ask }
-import ./play { is_really_clean }
 import ./session { respond }
 import ./studbook { deduce, has_clean_strand }
 

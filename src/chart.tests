@@ -1,4 +1,4 @@
-import ./helpers { chick, stock }
+import ./helpers/birds { chick, stock }
 
 test "the chart has a column for each gene, grouped by chromosome" {
   records = [stock([:lace, :squint]), stock([]), chick(0, 1, [:crest, :pearl])]

@@ -1,4 +1,4 @@
-import ./helpers { stock }
+import ./helpers/birds { stock }
 
 // The birds are Alfie, Basil and Cedric.
 fn parsed(line: Str) -> Command? { parse(line, [stock([]), stock([]), stock([])]) }

@@ -3,7 +3,7 @@
 // in NOTES.md, so a gap in those steps shows up here.
 import random { Rng }
 import ./genes { Copies, Gene }
-import ./helpers { chick, stock }
+import ./helpers/birds { chick, stock }
 import ./odds { estimate }
 import ./records { Id, Record }
 

@@ -1,4 +1,4 @@
-import ./helpers { genome, stock }
+import ./helpers/birds { genome, stock }
 import ./odds { estimate }
 import ./records { Record }
 

@@ -1,4 +1,4 @@
-import ./helpers { genome }
+import ./helpers/birds { genome }
 
 expect Gene.all.size == gene_count
 

@@ -1,6 +1,6 @@
 import random
 import ./genes { look, neighbor }
-import ./helpers { genome }
+import ./helpers/birds { genome }
 
 fn red_cock() -> Newcomer { Newcomer { genome: genome([:red], [:red]), sex: :cock } }
 fn plain_hen() -> Newcomer { Newcomer { genome: genome([], []), sex: :hen } }

@@ -1,4 +1,4 @@
-import ./helpers { stock }
+import ./helpers/birds { stock }
 
 test "no two birds ever share a name" {
   all = (cock_names + hen_names).map(each_name => each_name.lower_ascii())

@@ -1,4 +1,4 @@
-import ./helpers { chick, stock }
+import ./helpers/birds { chick, stock }
 
 fn counts(records: [Record], id: Id, gene: Gene) -> Text {
   odds = estimate(records, [id])

@@ -3,10 +3,10 @@
 import random
 import ./game { Game }
 import ./genes { Gene, Genome, Strand }
-import ./helpers { strand }
+import ./helpers/birds { is_really_clean, strand }
+import ./helpers/games { ask }
 import ./names { name }
-import ./odds_screens { ask }
-import ./play { is_really_clean, next_line }
+import ./play { next_line }
 import ./records { Id, Record }
 import ./session { respond }
 import ./studbook { Certainty, Finding, deduce }

@@ -1,18 +1,7 @@
 // The owner's examples of odds and forecasts.
 import ./game { Game }
+import ./helpers/games { after, ask }
 import ./session { respond }
-
-fn play(edit game: Game, lines: [Str]) {
-  for line in lines { expect respond(edit game, line) is :answer(_) }
-}
-
-pub fn ask(game: Game, line: Str) -> Text {
-  var asked = copy game
-  match respond(edit asked, line) {
-    :answer(text) | :refusal(text) => text
-    else => panic("a question gets a reply")
-  }
-}
 
 test "the odds of ordinary stock" {
   var game = Game.new(3)
@@ -46,7 +35,7 @@ test "the odds of ordinary stock" {
 
 test "a lab test changes a chick's odds, and a sale doesn't" {
   var game = Game.new(3)
-  play(edit game, ["pair Alfie Bess", "pair Cedric Dot", "sell Edgar Flora", "hatch"])
+  game = after(game, ["pair Alfie Bess", "pair Cedric Dot", "sell Edgar Flora", "hatch"])
   expect ask(game, "odds Mabel") == """
     The genes of Mabel, as estimated from the studbook:
     Gene    No copy  One copy  Two copies
@@ -60,7 +49,7 @@ test "a lab test changes a chick's odds, and a sale doesn't" {
     wry     61%      39%       never
     Clean strand: lace never, muffs never, crest 5%
     """
-  play(edit game, ["test Dot crest"])
+  game = after(game, ["test Dot crest"])
   after_test = """
     The genes of Mabel, as estimated from the studbook:
     Gene    No copy  One copy  Two copies
@@ -75,7 +64,7 @@ test "a lab test changes a chick's odds, and a sale doesn't" {
     Clean strand: lace never, muffs never, crest 3%
     """
   expect ask(game, "odds Mabel") == after_test
-  play(edit game, ["sell Dot Cedric Gus Ivor"])
+  game = after(game, ["sell Dot Cedric Gus Ivor"])
   expect ask(game, "odds Mabel") == after_test
   expect ask(game, "odds Alfie") == """
     The genes of Alfie, as estimated from the studbook:
@@ -149,7 +138,7 @@ test "a pair is forecast in either order, for any brood" {
 
 test "a forecast ignores pairs and room, and chicks change their parents' odds" {
   var game = Game.new(3)
-  play(edit game, ["pair Alfie Bess", "pair Cedric Dot"])
+  game = after(game, ["pair Alfie Bess", "pair Cedric Dot"])
   expect ask(game, "forecast Alfie Dot") == """
     The chicks of Alfie and Dot, as estimated from the studbook:
     Outcome      Each chick  At least one of 4
@@ -174,7 +163,7 @@ test "a forecast ignores pairs and room, and chicks change their parents' odds" 
     Cedric  3%          5%           3%           never
     Edgar   6%          5%           3%           never
     """
-  play(edit game, ["sell Edgar Flora", "hatch"])
+  game = after(game, ["sell Edgar Flora", "hatch"])
   expect ask(game, "odds Alfie") == """
     The genes of Alfie, as estimated from the studbook:
     Gene    No copy  One copy  Two copies
@@ -218,7 +207,7 @@ test "a forecast ignores pairs and room, and chicks change their parents' odds" 
 
 test "a chick is forecast in autumn" {
   var game = Game.new(3)
-  play(edit game, ["pair Alfie Bess", "pair Cedric Dot", "sell Edgar Flora", "hatch"])
+  game = after(game, ["pair Alfie Bess", "pair Cedric Dot", "sell Edgar Flora", "hatch"])
   expect ask(game, "forecast Hugo") == """
     Each chick of Hugo, as estimated from the studbook:
     Mate   Clean lace  Clean muffs  Clean crest  Champion
@@ -248,7 +237,7 @@ test "a chick is forecast in autumn" {
 
 test "the forecast of a champion, in the fourth year" {
   var game = Game.new(23)
-  play(edit game, [
+  game = after(game, [
     "pair Edgar Bess 4",
     "pair Alfie Dot 4",
     "sell Flora Cedric",
@@ -308,16 +297,21 @@ test "the forecast of a champion, in the fourth year" {
 
 test "a forecast is refused in the words that a pair is" {
   var game = Game.new(3)
-  expect ask(game, "odds Alfie Bess") == "Type it like this: odds [NAME]"
-  expect ask(game, "odds Zed") == "No bird is called \"Zed\"."
-  expect ask(game, "forecast") == "Type it like this: forecast NAME [NAME [CHICKS]]"
-  expect ask(game, "forecast Alfie Bess 4 4") == "Type it like this: forecast NAME [NAME [CHICKS]]"
-  expect ask(game, "forecast Alfie Alfie") == "A pair needs a hen as well as a cock."
-  expect ask(game, "forecast Bess Dot") == "A pair needs a cock as well as a hen."
-  expect ask(game, "forecast Alfie Bess 7") == "A pair can raise from 1 to 6 chicks."
-  play(edit game, ["sell Bess Dot Flora"])
-  expect ask(game, "forecast Alfie Bess") == "Bess has been sold."
-  expect ask(game, "forecast Bess") == "Bess has been sold."
+  expect respond(edit game, "odds Alfie Bess") == :refusal("Type it like this: odds [NAME]")
+  expect respond(edit game, "odds Zed") == :refusal("No bird is called \"Zed\".")
+  expect respond(edit game, "forecast")
+    == :refusal("Type it like this: forecast NAME [NAME [CHICKS]]")
+  expect respond(edit game, "forecast Alfie Bess 4 4")
+    == :refusal("Type it like this: forecast NAME [NAME [CHICKS]]")
+  expect respond(edit game, "forecast Alfie Alfie")
+    == :refusal("A pair needs a hen as well as a cock.")
+  expect respond(edit game, "forecast Bess Dot")
+    == :refusal("A pair needs a cock as well as a hen.")
+  expect respond(edit game, "forecast Alfie Bess 7")
+    == :refusal("A pair can raise from 1 to 6 chicks.")
+  game = after(game, ["sell Bess Dot Flora"])
+  expect respond(edit game, "forecast Alfie Bess") == :refusal("Bess has been sold.")
+  expect respond(edit game, "forecast Bess") == :refusal("Bess has been sold.")
   expect ask(game, "forecast Alfie") == "There's no hen in the loft for Alfie."
 }
 
@@ -339,7 +333,7 @@ test "the odds of the first loft" {
 
 test "the loft's odds leave out the pairs, work in autumn, and leave the loft's chart as it was" {
   var game = Game.new(3)
-  play(edit game, ["pair Alfie Bess", "pair Cedric Dot", "sell Edgar Flora"])
+  game = after(game, ["pair Alfie Bess", "pair Cedric Dot", "sell Edgar Flora"])
   expect ask(game, "ODDS") == """
     Your loft, as estimated from the studbook:
     Name   Sex  Pts | lace  squint red   | muffs webbed pearl | crest wry
@@ -350,7 +344,7 @@ test "the loft's odds leave out the pairs, work in autumn, and leave the loft's 
     SHOWS, HALF: you can see it   must: carries it unseen   %: might   -: can't
     *: sure to have a clean strand, with the feather but not its flaw
     """
-  play(edit game, ["hatch"])
+  game = after(game, ["hatch"])
   expect ask(game, "odds") == """
     Your loft, as estimated from the studbook:
     Name   Sex  Pts | lace  squint red   | muffs webbed pearl | crest  wry
@@ -390,8 +384,8 @@ test "the loft's odds leave out the pairs, work in autumn, and leave the loft's 
 
 test "a lab test changes the loft's odds, and a sale only takes rows away" {
   var game = Game.new(3)
-  play(edit game, ["pair Alfie Bess", "pair Cedric Dot", "sell Edgar Flora", "hatch"])
-  play(edit game, ["test Dot crest"])
+  game = after(game, ["pair Alfie Bess", "pair Cedric Dot", "sell Edgar Flora", "hatch"])
+  game = after(game, ["test Dot crest"])
   expect ask(game, "odds") == """
     Your loft, as estimated from the studbook:
     Name   Sex  Pts | lace  squint red   | muffs webbed pearl | crest  wry
@@ -410,7 +404,7 @@ test "a lab test changes the loft's odds, and a sale only takes rows away" {
     SHOWS, HALF: you can see it   must: carries it unseen   %: might   -: can't
     *: sure to have a clean strand, with the feather but not its flaw
     """
-  play(edit game, ["sell Dot Cedric Gus Ivor"])
+  game = after(game, ["sell Dot Cedric Gus Ivor"])
   expect ask(game, "odds") == """
     Your loft, as estimated from the studbook:
     Name   Sex  Pts | lace  squint red   | muffs webbed pearl | crest  wry
@@ -429,7 +423,7 @@ test "a lab test changes the loft's odds, and a sale only takes rows away" {
 
 test "exactly 25% is charted as 30%" {
   var game = Game.new(4)
-  play(edit game, ["test Alfie crest", "pair Alfie Flora 2", "hatch"])
+  game = after(game, ["test Alfie crest", "pair Alfie Flora 2", "hatch"])
   expect ask(game, "odds") == """
     Your loft, as estimated from the studbook:
     Name   Sex  Pts | lace  squint red   | muffs webbed pearl | crest wry
@@ -448,9 +442,9 @@ test "exactly 25% is charted as 30%" {
 
 test "Lottie's wry is rounded just once, to 20%, though her own odds say 25%" {
   var game = Game.new(13)
-  play(edit game, ["pair Edgar Flora 3", "pair Cedric Dot 3", "hatch", "show"])
-  play(edit game, ["pair Jasper Lottie 3", "pair Ivor Kitty 3"])
-  play(edit game, ["sell Alfie Bess Cedric Dot Edgar Flora", "hatch"])
+  game = after(game, ["pair Edgar Flora 3", "pair Cedric Dot 3", "hatch", "show"])
+  game = after(game, ["pair Jasper Lottie 3", "pair Ivor Kitty 3"])
+  game = after(game, ["sell Alfie Bess Cedric Dot Edgar Flora", "hatch"])
   expect ask(game, "odds") == """
     Your loft, as estimated from the studbook:
     Name   Sex  Pts | lace  squint red   | muffs  webbed pearl | crest  wry
@@ -486,9 +480,9 @@ test "Lottie's wry is rounded just once, to 20%, though her own odds say 25%" {
 
 test "the odds of an empty loft, and of one bird with no hints" {
   var game = Game.new(3)
-  play(edit game, ["sell Alfie Bess Cedric Dot Edgar Flora"])
+  game = after(game, ["sell Alfie Bess Cedric Dot Edgar Flora"])
   expect ask(game, "odds") == "The loft is empty."
-  play(edit game, ["buy 1"])
+  game = after(game, ["buy 1"])
   expect ask(game, "odds") == """
     Your loft, as estimated from the studbook:
     Name Sex  Pts | lace  squint red   | muffs webbed pearl | crest wry
@@ -506,31 +500,31 @@ fn charted_wry(game: Game, bird: Str) -> Text {
 
 test "the chicks of two cleared parents are cleared, whether they hatch before the test or after" {
   var tested_first = Game.new(4), hatched_first = Game.new(4)
-  play(edit tested_first, ["test Flora crest", "pair Alfie Bess 6", "hatch", "show"])
-  play(edit tested_first, ["pair Alfie Flora 4", "sell Lottie Kitty June Ivor", "hatch"])
+  tested_first = after(tested_first, ["test Flora crest", "pair Alfie Bess 6", "hatch", "show"])
+  tested_first = after(tested_first, ["pair Alfie Flora 4", "sell Lottie Kitty June Ivor", "hatch"])
   expect ["Alfie", "Flora", "Monty", "Percy"].map(bird => charted_wry(tested_first, bird))
     == ["<5%", "-", "<5%", "<5%"]
 
-  play(edit hatched_first, ["test Flora crest", "pair Alfie Flora 2", "hatch", "show"])
-  play(edit hatched_first, ["sell Cedric Dot", "pair Alfie Bess 6", "hatch"])
+  hatched_first = after(hatched_first, ["test Flora crest", "pair Alfie Flora 2", "hatch", "show"])
+  hatched_first = after(hatched_first, ["sell Cedric Dot", "pair Alfie Bess 6", "hatch"])
   expect ["Alfie", "Flora", "Gus", "Hugo"].map(bird => charted_wry(hatched_first, bird))
     == ["<5%", "-", "<5%", "<5%"]
 }
 
 test "a hen almost surely carries what her chick must, once its sire has been cleared" {
   var game = Game.new(23)
-  play(edit game, ["pair Cedric Flora 6", "hatch", "show"])
-  play(edit game, ["pair Cedric Dot 6", "sell Edgar Greta Ivy June Kit Lottie", "hatch", "show"])
-  play(edit game, ["pair Hugo Dot 2", "sell Quill Rosa", "hatch"])
+  game = after(game, ["pair Cedric Flora 6", "hatch", "show"])
+  game = after(game, ["pair Cedric Dot 6", "sell Edgar Greta Ivy June Kit Lottie", "hatch", "show"])
+  game = after(game, ["pair Hugo Dot 2", "sell Quill Rosa", "hatch"])
   expect ["Cedric", "Flora"].map(bird => charted_wry(game, bird)) == ["<5%", ">90%"]
   expect ask(game, "odds Flora").lines().has("wry     1%       99%       never")
 }
 
 test "the odds and forecast of a hen whose chick must carry wry" {
   var game = Game.new(23)
-  play(edit game, ["pair Cedric Flora 6", "hatch", "show"])
-  play(edit game, ["pair Cedric Dot 6", "sell Edgar Greta Ivy June Kit Lottie", "hatch", "show"])
-  play(edit game, ["pair Hugo Dot 2", "sell Quill Rosa", "hatch"])
+  game = after(game, ["pair Cedric Flora 6", "hatch", "show"])
+  game = after(game, ["pair Cedric Dot 6", "sell Edgar Greta Ivy June Kit Lottie", "hatch", "show"])
+  game = after(game, ["pair Hugo Dot 2", "sell Quill Rosa", "hatch"])
   expect ask(game, "odds") == """
     Your loft, as estimated from the studbook:
     Name   Sex  Pts | lace  squint red   | muffs webbed pearl | crest  wry
@@ -596,8 +590,8 @@ test "the odds and forecast of a hen whose chick must carry wry" {
 
 test "the odds and forecast of a chick of two cleared parents" {
   var game = Game.new(4)
-  play(edit game, ["test Flora crest", "pair Alfie Bess 6", "hatch", "show"])
-  play(edit game, ["pair Alfie Flora 4", "sell Lottie Kitty June Ivor", "hatch"])
+  game = after(game, ["test Flora crest", "pair Alfie Bess 6", "hatch", "show"])
+  game = after(game, ["pair Alfie Flora 4", "sell Lottie Kitty June Ivor", "hatch"])
   expect ask(game, "odds") == """
     Your loft, as estimated from the studbook:
     Name   Sex  Pts | lace  squint red   | muffs webbed pearl | crest wry
@@ -650,7 +644,7 @@ test "the odds and forecast of a chick of two cleared parents" {
 
 test "a later test mating clears a chick, and selling that pair changes nothing" {
   var game = Game.new(4)
-  play(edit game, ["test Flora crest", "pair Alfie Flora 2", "hatch"])
+  game = after(game, ["test Flora crest", "pair Alfie Flora 2", "hatch"])
   expect ask(game, "odds Gus") == """
     The genes of Gus, as estimated from the studbook:
     Gene    No copy  One copy  Two copies
@@ -664,8 +658,8 @@ test "a later test mating clears a chick, and selling that pair changes nothing"
     wry     75%      25%       never
     Clean strand: lace never, muffs never, crest 3%
     """
-  play(edit game, ["show"])
-  play(edit game, ["sell Cedric Dot", "pair Alfie Bess 6", "hatch"])
+  game = after(game, ["show"])
+  game = after(game, ["sell Cedric Dot", "pair Alfie Bess 6", "hatch"])
   cleared = """
     The genes of Gus, as estimated from the studbook:
     Gene    No copy  One copy  Two copies
@@ -680,7 +674,7 @@ test "a later test mating clears a chick, and selling that pair changes nothing"
     Clean strand: lace never, muffs never, crest <1%
     """
   expect ask(game, "odds Gus") == cleared
-  play(edit game, ["sell Alfie Bess"])
+  game = after(game, ["sell Alfie Bess"])
   expect ask(game, "odds Gus") == cleared
   expect ask(game, "odds") == """
     Your loft, as estimated from the studbook:
@@ -702,13 +696,13 @@ test "a later test mating clears a chick, and selling that pair changes nothing"
 
 test "the odds of an inbred loft, before and after a lab test" {
   var game = Game.new(8)
-  play(edit game, ["pair Cedric Flora", "pair Alfie Bess", "sell Dot Edgar", "hatch", "show"])
-  play(edit game, ["pair Cedric Flora", "pair Hugo Lottie"])
-  play(edit game, ["sell Alfie Bess Gus Ivor Jasper Kit Mabel Ned", "hatch", "show"])
-  play(edit game, ["pair Rufus Tilly", "pair Cedric Una"])
-  play(edit game, ["sell Flora Hugo Lottie Otto Polly Queeny Sadie Victor", "hatch", "show"])
-  play(edit game, ["pair Zeke Bonnie", "pair Xavier Tilly"])
-  play(edit game, ["sell Cedric Rufus Una Walter Yvette Amos Cora Duke", "hatch", "show"])
+  game = after(game, ["pair Cedric Flora", "pair Alfie Bess", "sell Dot Edgar", "hatch", "show"])
+  game = after(game, ["pair Cedric Flora", "pair Hugo Lottie"])
+  game = after(game, ["sell Alfie Bess Gus Ivor Jasper Kit Mabel Ned", "hatch", "show"])
+  game = after(game, ["pair Rufus Tilly", "pair Cedric Una"])
+  game = after(game, ["sell Flora Hugo Lottie Otto Polly Queeny Sadie Victor", "hatch", "show"])
+  game = after(game, ["pair Zeke Bonnie", "pair Xavier Tilly"])
+  game = after(game, ["sell Cedric Rufus Una Walter Yvette Amos Cora Duke", "hatch", "show"])
   expect ask(game, "odds") == """
     Your loft, as estimated from the studbook:
     Name   Sex  Pts | lace   squint red   | muffs  webbed pearl | crest wry
@@ -727,7 +721,7 @@ test "the odds of an inbred loft, before and after a lab test" {
     SHOWS, HALF: you can see it   must: carries it unseen   %: might   -: can't
     *: sure to have a clean strand, with the feather but not its flaw
     """
-  play(edit game, ["test Lulu pearl"])
+  game = after(game, ["test Lulu pearl"])
   expect ask(game, "odds") == """
     Your loft, as estimated from the studbook:
     Name   Sex  Pts | lace   squint red   | muffs  webbed pearl | crest wry

@@ -1,7 +1,9 @@
 // Games of many years, played at random through the lines that a player types.
 import random { Rng }
 import ./game { Game, twin_of }
-import ./genes { Gene, Genome, neighbor }
+import ./genes { Gene, neighbor }
+import ./helpers/birds { is_really_clean }
+import ./helpers/games { ask }
 import ./loft { true_genome }
 import ./names { name }
 import ./records { Id, Record }
@@ -43,20 +45,6 @@ test "no reply, record or price depends on a gene that the player hasn't seen" (
   }
 }
 
-fn answer_to(game: Game, line: Str) -> Text {
-  var asked = copy game
-  :answer(text) = respond(edit asked, line) else panic("the line only asks")
-  text
-}
-
-pub fn is_really_clean(genome: Genome, feather: Gene) -> Bool {
-  flaw = neighbor(feather) else return false
-  feather.kind is :feather
-    and [genome.from_sire, genome.from_dam].any(
-      strand => strand[Int(feather)] == 1 and strand[Int(flaw)] == 0
-    )
-}
-
 // Reads a bird's row of the printed chart, and compares it with the bird's real genes.
 fn check_row(game: Game, id: Id, chart: Str) {
   (records, genome) = (game.loft.records, true_genome(game.loft, id))
@@ -82,7 +70,7 @@ fn check_row(game: Game, id: Id, chart: Str) {
 // Does the same for the bird's page.
 fn check_page(game: Game, id: Id) {
   (records, genome) = (game.loft.records, true_genome(game.loft, id))
-  page = answer_to(game, "book {name(records, id)}")
+  page = ask(game, "book {name(records, id)}")
   rows = page.lines().split_where(line => line.ends_with("Evidence"))[1]
   for at, gene in Gene.all {
     // Columns are at least two spaces apart, and the first is a heading or is blank.
@@ -124,7 +112,7 @@ test "whatever the chart and the pages print as certain is true of the birds" (s
   var game = Game.new(seed), rng = random.new(seed)
   while game.year <= 8 { _ = respond(edit game, next_line(game, edit rng)) }
 
-  chart = answer_to(game, "loft")
+  chart = ask(game, "loft")
   for id in game.loft.perches { check_row(game, id, chart) }
   for id in 0..game.loft.records.size { check_page(game, id) }
 }

@@ -2,9 +2,11 @@
 import random
 import ./game { Game, game_with_champions }
 import ./genes { Gene }
+import ./helpers/birds { is_really_clean }
+import ./helpers/games { ask }
 import ./loft { true_genome }
 import ./names
-import ./play { is_really_clean, next_line }
+import ./play { next_line }
 import ./records { Id, Parents }
 import ./screens
 import ./session { respond }
@@ -114,7 +116,7 @@ test "the index gives every bird its real parents, whoever has been sold" (seed:
   var game = Game.new(seed), rng = random.new(seed)
   while game.year <= 8 { _ = respond(edit game, next_line(game, edit rng)) }
 
-  :answer(index) = respond(edit game, "book") else panic("the studbook is always open")
+  index = ask(game, "book")
   rows = index.lines().map(line => words_in(line))
   expect rows.size == game.loft.records.size + 2  // with the heading and the closing hint
   for id, record in game.loft.records {
@@ -163,7 +165,7 @@ test "each lot that the market lists is bought by that number, at that price" (s
 
   // The second purchase is from a list with a gap in it.
   for listed in [4, 3] {
-    :answer(market) = respond(edit game, "market") else panic("the market is always open")
+    market = ask(game, "market")
     rows = market.lines().map(line => words_in(line))
     expect rows.size == 2 + listed
     row = rows[2 + rng.below(listed)]

@@ -1,4 +1,4 @@
-import ./helpers { chick, genome, stock }
+import ./helpers/birds { chick, genome, stock }
 
 test "a clean strand is news only when neither parent was known to have one" {
   records = [stock([]), stock([]), chick(0, 1, [:crest]), chick(2, 1, [:crest])]

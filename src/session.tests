@@ -1,14 +1,9 @@
 import random
 import ./commands { Verb }
 import ./genes { Gene }
+import ./helpers/games { after }
 
 // Every game starts with the cocks Alfie, Cedric and Edgar, and the hens Bess, Dot and Flora.
-fn after(lines: [Str]) -> Game {
-  var current = Game.new(1)
-  for line in lines { expect respond(edit current, line) is :answer(_) }
-  current
-}
-
 test "each refusal says what's wrong" {
   (line, message) = each(
     ("coo", "There's no command \"coo\". Type help for the list."),
@@ -25,14 +20,14 @@ test "each refusal says what's wrong" {
     ("unpair Dot", "Dot isn't paired."),
     ("show", "The show is in autumn, after you hatch this year's chicks."),
   )
-  var current = after(["pair Alfie Bess 6", "sell Flora"])
+  var current = after(Game.new(1), ["pair Alfie Bess 6", "sell Flora"])
   expect respond(edit current, line) == :refusal(message)
   expect current.loft.perches == [0, 1, 2, 3, 4]
 }
 
 test "a sale takes just the birds that the line names, however it's typed" {
   line = each("sell Bess Edgar", "SELL edgar,BESS", "\t Sell, Bess bess  Edgar,")
-  expect after([line]).loft.perches == [0, 2, 3, 5]
+  expect after(Game.new(1), [line]).loft.perches == [0, 2, 3, 5]
 }
 
 test "a sale gives a count in place of the names just when they'd pass 80 columns" {
@@ -44,16 +39,13 @@ test "a sale gives a count in place of the names just when they'd pass 80 column
       "You sell Alfie, Bess, Cedric, Dot, Gus, Hugo, Ivor, Jasper, Lionel for 24 coins.",
     ),
   )
-  var current = Game.new(3)
-  for line in ["pair Alfie Bess", "pair Cedric Dot", "sell Edgar Flora", "hatch"] {
-    expect respond(edit current, line) is :answer(_)
-  }
-
+  var current =
+    after(Game.new(3), ["pair Alfie Bess", "pair Cedric Dot", "sell Edgar Flora", "hatch"])
   expect respond(edit current, "sell Alfie Bess Cedric Dot {birds}") == :answer(reply)
 }
 
 test "the status line says how many birds have to go" {
-  var current = after(["pair Alfie Bess", "pair Cedric Dot"])
+  var current = after(Game.new(1), ["pair Alfie Bess", "pair Cedric Dot"])
   expect screens.status(current) == "[year 1, spring | 6 of 12 perches | 25 coins | next: sell 2]"
   expect respond(edit current, "hatch") == :refusal("There's no room. Sell 2 birds first.")
   expect respond(edit current, "sell Edgar Flora") is :answer(_)
@@ -61,7 +53,7 @@ test "the status line says how many birds have to go" {
 }
 
 test "the lab charges only for news, and only if the player can pay" {
-  var current = after([])
+  var current = Game.new(1)
   expect respond(edit current, "test bess CREST") is :answer(text)
     and text.starts_with("The lab finds that Bess has ")
   expect current.coins == 13
@@ -110,16 +102,17 @@ test "in random play, replies fit the screen, and no bird has two perches or two
 }
 
 test "any line at all gets a reply" (verb: Verb, rest: Text) {
-  var current = after([])
+  var current = Game.new(1)
   expect respond(edit current, "{verb.name} {rest}") is not :silence
 }
 
 test "a lab result charts the birds that it tells on" {
-  var current = after([])
+  var current = Game.new(1)
   :answer(text) = respond(edit current, "test Bess crest") else panic("the lab is open")
   expect text.lines().size == 3 and text.lines()[2].starts_with("Bess hen")
 }
 
 test "a loft with no hen is pointed to the market" {
-  expect screens.status(after(["sell Bess Dot Flora"])).ends_with("next: market, or hatch]")
+  expect screens.status(after(Game.new(1), ["sell Bess Dot Flora"]))
+    .ends_with("next: market, or hatch]")
 }

@@ -1,5 +1,5 @@
 import random
-import ./helpers { genome }
+import ./helpers/birds { genome }
 
 fn pure(fancy: [Gene]) -> Score { score(genome(fancy, fancy).looks()) }
 

@@ -1,6 +1,6 @@
 import random
 import ./genes { conceive, look }
-import ./helpers { chick, genome, stock }
+import ./helpers/birds { chick, genome, stock }
 
 fn copies(records: [Record], id: Id, gene: Gene) -> (Int, Int) {
   bounds = deduce(records, id, gene).copies

@@ -1,5 +1,6 @@
-import ./genes { Gene, Genome, Strand, gene_count }
-import ./records { Id, Parents, Record }
+// Makes birds for tests, and looks at their real genes.
+import ../genes { Gene, Genome, Strand, gene_count, neighbor }
+import ../records { Id, Parents, Record }
 
 pub fn strand(fancy: [Gene]) -> Strand {
   var made: Strand = [0; gene_count]
@@ -19,4 +20,12 @@ pub fn stock(shown: [Gene]) -> Record {
 
 pub fn chick(sire: Id, dam: Id, shown: [Gene]) -> Record {
   Record { ..stock(shown), parents: Parents { sire, dam } }
+}
+
+pub fn is_really_clean(genome: Genome, feather: Gene) -> Bool {
+  flaw = neighbor(feather) else return false
+  feather.kind is :feather
+    and [genome.from_sire, genome.from_dam].any(
+      strand => strand[Int(feather)] == 1 and strand[Int(flaw)] == 0
+    )
 }
