@@ -4,9 +4,10 @@ import ./chart
 import ./genes { Gene, Genome, neighbor }
 import ./helpers/birds { genome, is_really_clean }
 import ./helpers/games { ask }
+import ./helpers/random_play { random_game }
 import ./loft { true_genome }
 import ./names { name }
-import ./odds_model { chart_cells, clean_strands, random_game, rows_of }
+import ./odds_model { chart_cells, clean_strands, rows_of }
 import ./session { respond }
 import ./studbook { deduce, has_clean_strand }
 

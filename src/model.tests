@@ -3,10 +3,10 @@
 import random
 import ./game { Game }
 import ./genes { Gene, Looks }
+import ./helpers/random_play { random_turn }
 import ./names
-import ./play { next_line }
 import ./records { Id }
-import ./session { Reply, respond }
+import ./session { Reply }
 import ./studbook
 
 data Couple { sire: Id, dam: Id, chicks: Int }
@@ -122,10 +122,8 @@ fn prize(score: Int, reply: Reply) -> Int {
 test "the game accepts just the lines that the model does, and they do the same" (seed: u32) {
   var game = Game.new(seed), model = Model {}, rng = random.new(seed)
   for _ in 0..150 {
-    line = next_line(game, edit rng)
-    before = copy game
-    reply = respond(edit game, line)
-    expect (reply is not :refusal(_)) == model.obey(line, before, reply)
+    turn = random_turn(edit game, edit rng)
+    expect (turn.reply is not :refusal(_)) == model.obey(turn.line, turn.before, turn.reply)
 
     expect game.loft.perches == model.perches
     expect game.loft.records.map(record => record.parents.map(of => (of.sire, of.dam)))
@@ -138,6 +136,8 @@ test "the game accepts just the lines that the model does, and they do the same"
 
     expect (game.coins, game.year, game.season == :spring)
       == (model.coins, model.year, model.is_spring)
-    for record in game.loft.records[before.loft.records.size..] { expect record.year == model.year }
+    for record in game.loft.records[turn.before.loft.records.size..] {
+      expect record.year == model.year
+    }
   }
 }

@@ -1,14 +1,12 @@
 // A plain model of the rule for odds in NOTES.md, in floats, which is compared with what the game
 // prints. It shares only the map and the studbook with the game.
 import random
-import ./game { Game }
 import ./genes { Gene, Genome, Strand }
 import ./helpers/birds { is_really_clean, strand }
 import ./helpers/games { ask }
+import ./helpers/random_play { random_game }
 import ./names { name }
-import ./play { next_line }
 import ./records { Id, Record }
-import ./session { respond }
 import ./studbook { Certainty, Finding, deduce }
 
 const chromosomes: List<List<Gene>> = [
@@ -206,13 +204,6 @@ pub fn rows_of(reply: Str) -> List<List<Text>> {
 pub fn clean_strands(odds: Str) -> List<Text> {
   words = odds.lines()[10].words().list()
   [3, 5, 7].map(at => "{words[at].trim_suffix(",")}")
-}
-
-pub fn random_game(seed: u32, edit rng: random.Rng) -> Game {
-  var game = Game.new(seed)
-  last_year = rng.below(9)
-  while game.year <= last_year { _ = respond(edit game, next_line(game, edit rng)) }
-  game
 }
 
 test "the printed odds are the model's" (seed: u32) {

@@ -1,28 +1,16 @@
 // Games of many years, played at random through the lines that a player types.
-import random { Rng }
+import random
 import ./game { Game, twin_of }
 import ./genes { Gene, neighbor }
 import ./helpers/birds { is_really_clean }
 import ./helpers/games { ask }
+import ./helpers/random_play { play_years, random_game }
 import ./loft { true_genome }
 import ./names { name }
 import ./records { Id, Record }
 import ./screens
-import ./session { random_line, respond }
+import ./session { respond }
 import ./studbook { has_clean_strand }
-
-// Half of the lines move the year along, so that a short game has many generations.
-pub fn next_line(game: Game, edit rng: Rng) -> Text {
-  loft = game.loft
-  if rng.below(2) == 0 { return random_line(game, edit rng) }
-  if game.season is :autumn { return "show" }
-  free = rng.sample(loft.perches.filter(id => not loft.is_paired(id)), 12)
-  if loft.missing_perches() > 0 { return "sell {name(loft.records, free[0])}" }
-  if loft.pairs.size > rng.below(3) { return "hatch" }
-  cock = free.first_where(id => loft.records[id].sex is :cock) else return "hatch"
-  hen = free.first_where(id => loft.records[id].sex is :hen) else return "hatch"
-  "pair {name(loft.records, hen)} {name(loft.records, cock)} {1 + rng.below(4)}"
-}
 
 // The birds whose genes the line can bring to light.
 fn revealed_by(line: Str, game: Game) -> List<Id> {
@@ -34,15 +22,16 @@ fn revealed_by(line: Str, game: Game) -> List<Id> {
 }
 
 test "no reply, record or price depends on a gene that the player hasn't seen" (seed: u32) {
-  var game = Game.new(seed), rng = random.new(seed)
-  while game.year <= 8 {
-    line = next_line(game, edit rng)
-    var twin = twin_of(game, revealed_by(line, game), edit rng)
-    expect respond(edit game, line) == respond(edit twin, line)
+  var rng = random.new(seed)
+  _ = play_years(seed, 8, edit rng, (turn, edit luck) => {
+    var twin = twin_of(turn.before, revealed_by(turn.line, turn.before), edit luck)
+    expect turn.reply == respond(edit twin, turn.line)
+
+    game = turn.after
     expect game.loft.records == twin.loft.records and game.loft.perches == twin.loft.perches
     expect screens.status(game) == screens.status(twin)
     expect screens.farewell(game) == screens.farewell(twin)
-  }
+  })
 }
 
 // Reads a bird's row of the printed chart, and compares it with the bird's real genes.
@@ -109,9 +98,8 @@ fn is_real_evidence(evidence: Str, records: [Record], id: Id, gene: Gene) -> Boo
 }
 
 test "whatever the chart and the pages print as certain is true of the birds" (seed: u32) {
-  var game = Game.new(seed), rng = random.new(seed)
-  while game.year <= 8 { _ = respond(edit game, next_line(game, edit rng)) }
-
+  var rng = random.new(seed)
+  game = random_game(seed, edit rng, years: 8)
   chart = ask(game, "loft")
   for id in game.loft.perches { check_row(game, id, chart) }
   for id in 0..game.loft.records.size { check_page(game, id) }

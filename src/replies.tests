@@ -4,27 +4,21 @@ import ./game { Game, game_with_champions }
 import ./genes { Gene }
 import ./helpers/birds { is_really_clean }
 import ./helpers/games { ask }
+import ./helpers/random_play { Turn, play_years, random_game }
 import ./loft { true_genome }
 import ./names
-import ./play { next_line }
 import ./records { Id, Parents }
 import ./screens
 import ./session { respond }
 import ./show
 
-// A reply, with the game as it was before the line and after it.
-data Turn { before: Game, after: Game, reply: Text }
-
 // The seeds are fixed, so that a test can insist on meeting every kind of sentence that it reads.
-fn for_each_turn(check: fn(Turn)) {
+fn for_each_reply(check: fn(Turn, Str)) {
   for seed in 0..30 {
-    var game = Game.new(seed), rng = random.new(seed)
-    while game.year <= 8 {
-      before = copy game
-      if respond(edit game, next_line(game, edit rng)) is :answer(reply) | :refusal(reply) {
-        check(Turn { before, after: game, reply })
-      }
-    }
+    var rng = random.new(seed)
+    _ = play_years(seed, 8, edit rng, (turn, edit _) => {
+      if turn.reply is :answer(text) | :refusal(text) { check(turn, text) }
+    })
   }
 }
 
@@ -45,9 +39,9 @@ fn real_copies(game: Game, id: Id, gene: Str) -> Int {
 test "whatever a reply says of the birds' genes is true" {
   amounts = ["no", "one", "two"]
   var met = Set<Text>()
-  for_each_turn(turn => {
+  for_each_reply((turn, text) => {
     game = turn.after
-    for line in turn.reply.lines() {
+    for line in text.lines() {
       match words_in(line) {
         ["The", "lab", "finds", "that", bird, "has", amount, _, "of", gene, ..] => {
           id = bird_named(game, bird)
@@ -91,9 +85,9 @@ fn are_parents(game: Game, chick: Str, sire: Str, dam: Str) -> Bool {
 
 test "each chick is announced once, with its real parents" {
   var most_nests = 0
-  for_each_turn(turn => {
+  for_each_reply((turn, text) => {
     var announced = List<Id>(), nests = 0
-    for line in turn.reply.lines() {
+    for line in text.lines() {
       words = words_in(line)
       [sire, "and", dam, "raised", ..] = words else continue
       nests += 1
@@ -113,11 +107,9 @@ test "each chick is announced once, with its real parents" {
 }
 
 test "the index gives every bird its real parents, whoever has been sold" (seed: u32) {
-  var game = Game.new(seed), rng = random.new(seed)
-  while game.year <= 8 { _ = respond(edit game, next_line(game, edit rng)) }
-
-  index = ask(game, "book")
-  rows = index.lines().map(line => words_in(line))
+  var rng = random.new(seed)
+  game = random_game(seed, edit rng, years: 8)
+  rows = ask(game, "book").lines().map(line => words_in(line))
   expect rows.size == game.loft.records.size + 2  // with the heading and the closing hint
   for id, record in game.loft.records {
     row = rows[id + 1]
@@ -134,9 +126,9 @@ test "the index gives every bird its real parents, whoever has been sold" (seed:
 
 test "the coins that a reply names are the ones that changed hands" {
   var met = Set<Text>()
-  for_each_turn(turn => {
+  for_each_reply((turn, text) => {
     var gained = 0
-    for line in turn.reply.lines() {
+    for line in text.lines() {
       words = words_in(line)
       at = words.find_where(word => word == "coin" or word == "coins") else continue
       amount = words[at - 1].to_int() else continue
@@ -152,7 +144,7 @@ test "the coins that a reply names are the ones that changed hands" {
     }
 
     // The lab's fee is in the help, and not in its reply.
-    if turn.reply.starts_with("The lab finds") { gained -= 12 }
+    if text.starts_with("The lab finds") { gained -= 12 }
     expect turn.after.coins == turn.before.coins + gained
   })
 
@@ -195,12 +187,12 @@ test "only a champion is hailed as one, and the farewell names the first" {
 }
 
 test "a sale of any size fits the screen, and names its birds whenever they'd fit" (seed: u32) {
-  var game = Game.new(seed), rng = random.new(seed)
-  while game.year <= 20 {
-    _ = respond(edit game, next_line(game, edit rng))
+  var rng = random.new(seed)
+  _ = play_years(seed, 20, edit rng, (turn, edit luck) => {
+    game = turn.after
     free = game.loft.perches.filter(id => not game.loft.is_paired(id))
-    sold = rng.sample(free, 1 + rng.below(12)).map(id => names.name(game.loft.records, id))
-    if sold.is_empty() { continue }
+    sold = luck.sample(free, 1 + luck.below(12)).map(id => names.name(game.loft.records, id))
+    if sold.is_empty() { return }
 
     var after = copy game
     :answer(reply) = respond(edit after, "sell {sold.join(" ")}") else panic("the birds are free")
@@ -210,5 +202,5 @@ test "a sale of any size fits the screen, and names its birds whenever they'd fi
     in_full = "You sell {sold.join(", ")} for {price}."
     expect reply
       == if in_full.size <= 80 { in_full } else { "You sell {sold.size} birds for {price}." }
-  }
+  })
 }

@@ -1,7 +1,7 @@
 import random
 import ./commands { Verb }
-import ./genes { Gene }
 import ./helpers/games { after }
+import ./helpers/random_play { random_line }
 
 // Every game starts with the cocks Alfie, Cedric and Edgar, and the hens Bess, Dot and Flora.
 test "each refusal says what's wrong" {
@@ -63,27 +63,6 @@ test "the lab charges only for news, and only if the player can pay" {
   expect respond(edit current, "test Dot crest") is :answer(_)
   expect respond(edit current, "test Flora crest")
     == :refusal("That costs 12 coins, and you have 1.")
-}
-
-// A command that's usually well formed, and usually about birds that are still in the loft.
-pub fn random_line(current: Game, edit rng: random.Rng) -> Text {
-  records = current.loft.records
-  var birds = rng.sample(current.loft.perches, 2)
-  while birds.size < 2 { birds.push(rng.below(records.size)) }
-  if rng.below(8) == 0 { birds[0] = rng.below(records.size) }
-  (one, other) = (names.name(records, birds[0]), names.name(records, birds[1]))
-
-  verb = if rng.below(3) == 0 { Verb.pair } else { Verb.all[rng.below(Verb.all.size)] }
-  verb.name + match verb {
-    :pair => " {one} {other} {rng.below(8)}"
-    :forecast => if rng.below(3) == 0 { " {one}" } else { " {one} {other} {rng.below(8)}" }
-    :sell => " {one} {other}"
-    :odds => if birds[1] % 2 == 0 { "" } else { " {one}" }
-    :unpair | :book => " {one}"
-    :test => " {one} {Gene.all[rng.below(Gene.all.size)].name}"
-    :buy => " {rng.below(6)}"
-    :loft | :hatch | :show | :market | :genes | :help | :quit => ""
-  }
 }
 
 test "in random play, replies fit the screen, and no bird has two perches or two mates" (
