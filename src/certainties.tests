@@ -4,10 +4,10 @@ import ./chart
 import ./genes { Gene, Genome, neighbor }
 import ./helpers/birds { genome, is_really_clean }
 import ./helpers/games { ask }
+import ./helpers/printed { chart_cells, clean_strands, rows_of }
 import ./helpers/random_play { random_game }
 import ./loft { true_genome }
 import ./names { name }
-import ./odds_model { chart_cells, clean_strands, rows_of }
 import ./session { respond }
 import ./studbook { deduce, has_clean_strand }
 

@@ -1,4 +1,5 @@
 import ./helpers/birds { chick, stock }
+import ./helpers/printed { charted }
 
 test "the chart has a column for each gene, grouped by chromosome" {
   records = [stock([:lace, :squint]), stock([]), chick(0, 1, [:crest, :pearl])]
@@ -18,16 +19,11 @@ test "the chart of odds has a chance in place of each question mark" {
     """
 }
 
-fn odds_of(records: [Record], id: Id, gene: Gene) -> Text {
-  cells = draw_odds(records, [id]).lines()[1].words().filter(word => word != "|")
-  "{cells[3 + Int(gene)]}"
-}
-
 // After n blue chicks of a red mate, the chance of red is 1 in 2^n + 1.
 test "a chance that rounds to 0% isn't called impossible" {
   (chicks, printed) = each((4, "10%"), (5, "<5%"), (400, "<5%"))
   records = [stock([]), stock([:red])] + List.filled(chicks, chick(0, 1, []))
-  expect odds_of(records, 0, :red) == printed
+  expect charted(draw_odds(records, [0]), "Alfie", :red) == printed
 }
 
 fn with_red(take record: Record, copies: genes.Copies) -> Record {
@@ -42,5 +38,5 @@ test "a chance that rounds to 100% isn't called certain" {
   var records: List<Record> = [stock([]), with_red(stock([]), 0), stock([])]
   for _ in 0..generations { records.push(chick(1, records.size - 1, [])) }
   records.push(with_red(chick(0, records.size - 1, []), 1))
-  expect odds_of(records, 0, :red) == printed
+  expect charted(draw_odds(records, [0]), "Alfie", :red) == printed
 }

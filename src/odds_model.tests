@@ -4,6 +4,7 @@ import random
 import ./genes { Gene, Genome, Strand }
 import ./helpers/birds { is_really_clean, strand }
 import ./helpers/games { ask }
+import ./helpers/printed { chart_cells, charted, clean_strands, rows_of }
 import ./helpers/random_play { random_game }
 import ./names { name }
 import ./records { Id, Record }
@@ -194,18 +195,6 @@ fn is_rounded(printed: Str, chance: F64) -> Bool {
   (F64(percent) - 100.0 * chance).abs() <= 0.5 + 1e-9
 }
 
-// The cells of a reply's rows, below its title and its headings.
-pub fn rows_of(reply: Str) -> List<List<Text>> {
-  reply.lines()[2..].map(
-    line => line.split_text("  ").filter(cell => not cell.is_blank()).map(cell => "{cell.trim()}")
-  )
-}
-
-pub fn clean_strands(odds: Str) -> List<Text> {
-  words = odds.lines()[10].words().list()
-  [3, 5, 7].map(at => "{words[at].trim_suffix(",")}")
-}
-
 test "the printed odds are the model's" (seed: u32) {
   var rng = random.new(seed)
   game = random_game(seed, edit rng)
@@ -227,9 +216,6 @@ test "the printed odds are the model's" (seed: u32) {
     }
   }
 }
-
-// A bird's name, sex and points, and then a cell for each gene.
-pub fn chart_cells(line: Str) -> List<Str> { line.words().filter(word => word != "|") }
 
 fn is_rounded_to_tens(printed: Str, chance: F64) -> Bool {
   percent = match printed {
@@ -253,13 +239,13 @@ test "each perched bird has one row of the loft's odds, with the model's chances
   expect lines.size == birds.size + 4  // with the title, the headings and the legend
   model = chromosomes.map(genes => final_odds(records, genes))
   for at, id in birds {
-    cells = chart_cells(lines[2 + at])
-    expect cells[0] == name(records, id)
+    bird = name(records, id)
+    expect chart_cells(lines[2 + at])[0] == bird
     for on, genes in chromosomes {
       spread = model[on][id]
       for gene in genes.filter(gene => records[id].looks.at(gene) is :plain) {
-        chance = share(spread, bird => bird.at(gene).copies() > 0)
-        expect is_rounded_to_tens(cells[3 + Int(gene)].trim_suffix("*"), chance)
+        chance = share(spread, genome => genome.at(gene).copies() > 0)
+        expect is_rounded_to_tens(charted(reply, bird, gene).trim_suffix("*"), chance)
       }
     }
   }

@@ -1,6 +1,7 @@
 // The owner's examples of odds and forecasts.
 import ./game { Game }
 import ./helpers/games { after, ask }
+import ./helpers/printed { charted }
 import ./session { respond }
 
 test "the odds of ordinary stock" {
@@ -492,23 +493,19 @@ test "the odds of an empty loft, and of one bird with no hints" {
     """
 }
 
-fn charted_wry(game: Game, bird: Str) -> Text {
-  chart = ask(game, "odds")
-  row = chart.lines().first_where(line => line.starts_with("{bird} ")) else panic("no row")
-  "{row.cut_last(' ').1 else panic("no cells")}"
-}
-
 test "the chicks of two cleared parents are cleared, whether they hatch before the test or after" {
   var tested_first = Game.new(4), hatched_first = Game.new(4)
   tested_first = after(tested_first, ["test Flora crest", "pair Alfie Bess 6", "hatch", "show"])
   tested_first = after(tested_first, ["pair Alfie Flora 4", "sell Lottie Kitty June Ivor", "hatch"])
-  expect ["Alfie", "Flora", "Monty", "Percy"].map(bird => charted_wry(tested_first, bird))
-    == ["<5%", "-", "<5%", "<5%"]
+  expect ["Alfie", "Flora", "Monty", "Percy"].map(
+    bird => charted(ask(tested_first, "odds"), bird, :wry)
+  ) == ["<5%", "-", "<5%", "<5%"]
 
   hatched_first = after(hatched_first, ["test Flora crest", "pair Alfie Flora 2", "hatch", "show"])
   hatched_first = after(hatched_first, ["sell Cedric Dot", "pair Alfie Bess 6", "hatch"])
-  expect ["Alfie", "Flora", "Gus", "Hugo"].map(bird => charted_wry(hatched_first, bird))
-    == ["<5%", "-", "<5%", "<5%"]
+  expect ["Alfie", "Flora", "Gus", "Hugo"].map(
+    bird => charted(ask(hatched_first, "odds"), bird, :wry)
+  ) == ["<5%", "-", "<5%", "<5%"]
 }
 
 test "a hen almost surely carries what her chick must, once its sire has been cleared" {
@@ -516,7 +513,7 @@ test "a hen almost surely carries what her chick must, once its sire has been cl
   game = after(game, ["pair Cedric Flora 6", "hatch", "show"])
   game = after(game, ["pair Cedric Dot 6", "sell Edgar Greta Ivy June Kit Lottie", "hatch", "show"])
   game = after(game, ["pair Hugo Dot 2", "sell Quill Rosa", "hatch"])
-  expect ["Cedric", "Flora"].map(bird => charted_wry(game, bird)) == ["<5%", ">90%"]
+  expect ["Cedric", "Flora"].map(bird => charted(ask(game, "odds"), bird, :wry)) == ["<5%", ">90%"]
   expect ask(game, "odds Flora").lines().has("wry     1%       99%       never")
 }
 

@@ -4,6 +4,7 @@ import ./game { Game, twin_of }
 import ./genes { Gene, neighbor }
 import ./helpers/birds { is_really_clean }
 import ./helpers/games { ask }
+import ./helpers/printed { charted }
 import ./helpers/random_play { play_years, random_game }
 import ./loft { true_genome }
 import ./names { name }
@@ -37,11 +38,8 @@ test "no reply, record or price depends on a gene that the player hasn't seen" (
 // Reads a bird's row of the printed chart, and compares it with the bird's real genes.
 fn check_row(game: Game, id: Id, chart: Str) {
   (records, genome) = (game.loft.records, true_genome(game.loft, id))
-  row = chart.lines().first_where(line => line.starts_with("{name(records, id)} "))
-    else panic("no row")
-  cells = row.words().filter(word => word != "|")
   for at, gene in Gene.all {
-    cell = cells[3 + at]
+    cell = charted(chart, name(records, id), gene)
     copies = genome.from_sire[at] + genome.from_dam[at]
     expect cell.ends_with("*") == has_clean_strand(records, id, gene)
     if cell.ends_with("*") { expect is_really_clean(genome, gene) }
