@@ -1,23 +1,18 @@
-// A plain model of the rule for odds in NOTES.md, in floats, which is compared with what the game
-// prints. It shares only the map and the studbook with the game.
-import random
+// A plain model of the rule for the odds in NOTES.md, in floats. It shares only the map and the
+// studbook with the game. percentages.tests compares it with what the game prints.
 import ./genes { Gene, Genome, Strand }
 import ./helpers/birds { is_really_clean, strand }
-import ./helpers/games { ask }
-import ./helpers/printed { chart_cells, charted, clean_strands, rows_of }
-import ./helpers/random_play { random_game }
-import ./names { name }
 import ./records { Id, Record }
 import ./studbook { Certainty, Finding, deduce }
 
-const chromosomes: List<List<Gene>> = [
+pub const chromosomes: List<List<Gene>> = [
   [:lace, :squint, :red],
   [:muffs, :webbed, :pearl],
   [:crest, :wry],
 ]
 
 // The possible pairs of strands on one chromosome, with their chances. Other genes are left plain.
-type Spread = List<(Genome, F64)>
+pub type Spread = List<(Genome, F64)>
 
 fn scaled(spread: Spread) -> Spread {
   sum = spread.sum(entry => entry.1)
@@ -115,7 +110,7 @@ fn pedigree_odds(records: [Record], genes: [Gene], earlier: Broods) -> List<Spre
   all
 }
 
-fn share(spread: Spread, is_so: fn(Genome) -> Bool) -> F64 {
+pub fn share(spread: Spread, is_so: fn(Genome) -> Bool) -> F64 {
   spread.sum(((genome, weight)) => if is_so(genome) { weight } else { 0.0 })
 }
 
@@ -157,6 +152,11 @@ fn final_odds(records: [Record], genes: [Gene]) -> List<Spread> {
   List.filled_by(records.size, id => with_broods(pedigree[id], second, id, none))
 }
 
+// The final odds by chromosome, and then by bird.
+pub fn weigh_all(records: [Record]) -> List<List<Spread>> {
+  chromosomes.map(genes => final_odds(records, genes))
+}
+
 // Whether a chick has what a row of the forecast asks of one chromosome.
 fn suits(chick: Genome, genes: [Gene], row: Str) -> Bool {
   if row == "champion" {
@@ -184,105 +184,18 @@ fn chances(genes: [Gene], sire: Spread, dam: Spread, row: Str) -> Map<Int, F64> 
   found
 }
 
-// Floats can't tell `sure` from `>99%`, so this checks only the rounding.
-fn is_rounded(printed: Str, chance: F64) -> Bool {
-  percent = match printed {
-    "never" | "<1%" => 0
-    "sure" | ">99%" => 100
-    else => printed.trim_suffix("%").to_int() else return false
-  }
-
-  (F64(percent) - 100.0 * chance).abs() <= 0.5 + 1e-9
-}
-
-test "the printed odds are the model's" (seed: u32) {
-  var rng = random.new(seed)
-  game = random_game(seed, edit rng)
-  records = game.loft.records
-  model = chromosomes.map(genes => final_odds(records, genes))
-  for id in rng.sample(List.filled_by(records.size, at => at), 4) {
-    reply = ask(game, "odds {name(records, id)}")
-    for at, genes in chromosomes {
-      spread = model[at][id]
-      expect is_rounded(
-        clean_strands(reply)[at],
-        share(spread, bird => is_really_clean(bird, genes[0])),
-      )
-      for gene in genes {
-        for copies, cell in rows_of(reply)[Int(gene)][1..] {
-          expect is_rounded(cell, share(spread, bird => bird.at(gene).copies() == copies))
-        }
-      }
-    }
-  }
-}
-
-fn is_rounded_to_tens(printed: Str, chance: F64) -> Bool {
-  percent = match printed {
-    "-" | "<5%" => 0
-    "must" | ">90%" => 100
-    else => printed.trim_suffix("0%").to_int().map(tens => 10 * tens) else return false
-  }
-
-  (F64(percent) - 100.0 * chance).abs() <= 5.0 + 1e-9
-}
-
-test "each perched bird has one row of the loft's odds, with the model's chances for that bird" (
-  seed: u32,
-) {
-  var rng = random.new(seed)
-  game = random_game(seed, edit rng)
-  (records, birds) = (game.loft.records, game.loft.perches)
-  if birds.is_empty() { return }
-  reply = ask(game, "odds")
-  lines = reply.lines()
-  expect lines.size == birds.size + 4  // with the title, the headings and the legend
-  model = chromosomes.map(genes => final_odds(records, genes))
-  for at, id in birds {
-    bird = name(records, id)
-    expect chart_cells(lines[2 + at])[0] == bird
-    for on, genes in chromosomes {
-      spread = model[on][id]
-      for gene in genes.filter(gene => records[id].looks.at(gene) is :plain) {
-        chance = share(spread, genome => genome.at(gene).copies() > 0)
-        expect is_rounded_to_tens(charted(reply, bird, gene).trim_suffix("*"), chance)
-      }
-    }
-  }
-}
-
-test "the printed forecasts are the model's" (seed: u32) {
-  var rng = random.new(seed)
-  game = random_game(seed, edit rng)
-  (records, birds) = (game.loft.records, rng.sample(game.loft.perches, 12))
-  cock = birds.first_where(id => records[id].sex is :cock) else return
-  hen = birds.first_where(id => records[id].sex is :hen) else return
-  brood = 1 + rng.below(6)
-  model = chromosomes.map(genes => final_odds(records, genes))
-  rows = rows_of(ask(game, "forecast {name(records, hen)} {name(records, cock)} {brood}"))
-  expect rows.size == 13
-  for row in rows {
-    var cases: List<(F64, F64)> = [(1.0, 1.0)]
-    for at, genes in chromosomes {
-      if row[0] != "champion" and not genes.any(gene => row[0].ends_with(gene.name)) { continue }
-      here = chances(genes, model[at][cock], model[at][hen], row[0])
-      cases = cases.flat_map(
-        ((chance, weight)) => here.map((more, by) => (chance * F64(more) / 1e12, weight * by))
-      )
-    }
-
-    expect is_rounded(row[1], cases.sum(((chance, weight)) => weight * chance))
-    expect is_rounded(
-      row[2],
-      cases.sum(((chance, weight)) => weight * (1.0 - (1.0 - chance).powi(brood))),
+// The chance of a forecast's row, for each chick and for at least one of the brood.
+pub fn forecast(model: [List<Spread>], cock: Id, hen: Id, row: Str, brood: Int) -> (F64, F64) {
+  var cases: List<(F64, F64)> = [(1.0, 1.0)]
+  for at, genes in chromosomes {
+    if row != "champion" and not genes.any(gene => row.ends_with(gene.name)) { continue }
+    here = chances(genes, model[at][cock], model[at][hen], row)
+    cases = cases.flat_map(
+      ((chance, weight)) => here.map((more, by) => (chance * F64(more) / 1e12, weight * by))
     )
   }
 
-  // Each bird's list of mates has the same chances for the other.
-  for (id, mate) in [(cock, hen), (hen, cock)] {
-    listed = rows_of(ask(game, "forecast {name(records, id)}"))
-    others = game.loft.perches.filter(other => records[other].sex == records[mate].sex)
-    expect listed.map(row => row[0]) == others.map(other => name(records, other))
-    expect listed.has([name(records, mate)] + rows[9..].map(row => row[1]))
-  }
+  each_chick = cases.sum(((chance, weight)) => weight * chance)
+  at_least_one = cases.sum(((chance, weight)) => weight * (1.0 - (1.0 - chance).powi(brood)))
+  (each_chick, at_least_one)
 }
