@@ -1,6 +1,10 @@
 // The owner's examples of odds and forecasts.
 import ./game { Game }
 import ./helpers/games { after, ask }
+import ./helpers/lofts {
+  dam_cleared, first_autumn, fourth_spring, inbred_loft, parents_cleared_first,
+  parents_cleared_later, sire_cleared, two_pairs,
+}
 import ./helpers/printed { charted }
 import ./session { respond }
 
@@ -35,8 +39,7 @@ test "the odds of ordinary stock" {
 }
 
 test "a lab test changes a chick's odds, and a sale doesn't" {
-  var game = Game.new(3)
-  game = after(game, ["pair Alfie Bess", "pair Cedric Dot", "sell Edgar Flora", "hatch"])
+  var game = first_autumn()
   expect ask(game, "odds Mabel") == """
     The genes of Mabel, as estimated from the studbook:
     Gene    No copy  One copy  Two copies
@@ -138,8 +141,7 @@ test "a pair is forecast in either order, for any brood" {
 }
 
 test "a forecast ignores pairs and room, and chicks change their parents' odds" {
-  var game = Game.new(3)
-  game = after(game, ["pair Alfie Bess", "pair Cedric Dot"])
+  var game = two_pairs()
   expect ask(game, "forecast Alfie Dot") == """
     The chicks of Alfie and Dot, as estimated from the studbook:
     Outcome      Each chick  At least one of 4
@@ -164,7 +166,7 @@ test "a forecast ignores pairs and room, and chicks change their parents' odds" 
     Cedric  3%          5%           3%           never
     Edgar   6%          5%           3%           never
     """
-  game = after(game, ["sell Edgar Flora", "hatch"])
+  game = first_autumn()
   expect ask(game, "odds Alfie") == """
     The genes of Alfie, as estimated from the studbook:
     Gene    No copy  One copy  Two copies
@@ -207,8 +209,7 @@ test "a forecast ignores pairs and room, and chicks change their parents' odds" 
 }
 
 test "a chick is forecast in autumn" {
-  var game = Game.new(3)
-  game = after(game, ["pair Alfie Bess", "pair Cedric Dot", "sell Edgar Flora", "hatch"])
+  game = first_autumn()
   expect ask(game, "forecast Hugo") == """
     Each chick of Hugo, as estimated from the studbook:
     Mate   Clean lace  Clean muffs  Clean crest  Champion
@@ -237,27 +238,7 @@ test "a chick is forecast in autumn" {
 }
 
 test "the forecast of a champion, in the fourth year" {
-  var game = Game.new(23)
-  game = after(game, [
-    "pair Edgar Bess 4",
-    "pair Alfie Dot 4",
-    "sell Flora Cedric",
-    "hatch",
-    "show",
-    "pair Monty Lottie 4",
-    "pair Alfie June 4",
-    "sell Ned Kit Dot Bess Hugo Ivy Edgar Greta",
-    "hatch",
-    "show",
-    "pair Monty Una 4",
-    "pair Victor Polly 4",
-    "sell Rosa Toby Quill June Alfie Lottie Sid Olive",
-    "hatch",
-    "show",
-    "pair Yorick Winnie 4",
-    "pair Clive Xenia 4",
-    "sell Amos Zelda Victor Una Bonnie Polly Duke Monty",
-  ])
+  game = fourth_spring()
   expect ask(game, "odds Yorick") == """
     The genes of Yorick, as estimated from the studbook:
     Gene    No copy  One copy  Two copies
@@ -333,8 +314,7 @@ test "the odds of the first loft" {
 }
 
 test "the loft's odds leave out the pairs, work in autumn, and leave the loft's chart as it was" {
-  var game = Game.new(3)
-  game = after(game, ["pair Alfie Bess", "pair Cedric Dot", "sell Edgar Flora"])
+  var game = after(two_pairs(), ["sell Edgar Flora"])
   expect ask(game, "ODDS") == """
     Your loft, as estimated from the studbook:
     Name   Sex  Pts | lace  squint red   | muffs webbed pearl | crest wry
@@ -384,9 +364,7 @@ test "the loft's odds leave out the pairs, work in autumn, and leave the loft's 
 }
 
 test "a lab test changes the loft's odds, and a sale only takes rows away" {
-  var game = Game.new(3)
-  game = after(game, ["pair Alfie Bess", "pair Cedric Dot", "sell Edgar Flora", "hatch"])
-  game = after(game, ["test Dot crest"])
+  var game = after(first_autumn(), ["test Dot crest"])
   expect ask(game, "odds") == """
     Your loft, as estimated from the studbook:
     Name   Sex  Pts | lace  squint red   | muffs webbed pearl | crest  wry
@@ -493,35 +471,8 @@ test "the odds of an empty loft, and of one bird with no hints" {
     """
 }
 
-test "the chicks of two cleared parents are cleared, whether they hatch before the test or after" {
-  var tested_first = Game.new(4), hatched_first = Game.new(4)
-  tested_first = after(tested_first, ["test Flora crest", "pair Alfie Bess 6", "hatch", "show"])
-  tested_first = after(tested_first, ["pair Alfie Flora 4", "sell Lottie Kitty June Ivor", "hatch"])
-  expect ["Alfie", "Flora", "Monty", "Percy"].map(
-    bird => charted(ask(tested_first, "odds"), bird, :wry)
-  ) == ["<5%", "-", "<5%", "<5%"]
-
-  hatched_first = after(hatched_first, ["test Flora crest", "pair Alfie Flora 2", "hatch", "show"])
-  hatched_first = after(hatched_first, ["sell Cedric Dot", "pair Alfie Bess 6", "hatch"])
-  expect ["Alfie", "Flora", "Gus", "Hugo"].map(
-    bird => charted(ask(hatched_first, "odds"), bird, :wry)
-  ) == ["<5%", "-", "<5%", "<5%"]
-}
-
-test "a hen almost surely carries what her chick must, once its sire has been cleared" {
-  var game = Game.new(23)
-  game = after(game, ["pair Cedric Flora 6", "hatch", "show"])
-  game = after(game, ["pair Cedric Dot 6", "sell Edgar Greta Ivy June Kit Lottie", "hatch", "show"])
-  game = after(game, ["pair Hugo Dot 2", "sell Quill Rosa", "hatch"])
-  expect ["Cedric", "Flora"].map(bird => charted(ask(game, "odds"), bird, :wry)) == ["<5%", ">90%"]
-  expect ask(game, "odds Flora").lines().has("wry     1%       99%       never")
-}
-
 test "the odds and forecast of a hen whose chick must carry wry" {
-  var game = Game.new(23)
-  game = after(game, ["pair Cedric Flora 6", "hatch", "show"])
-  game = after(game, ["pair Cedric Dot 6", "sell Edgar Greta Ivy June Kit Lottie", "hatch", "show"])
-  game = after(game, ["pair Hugo Dot 2", "sell Quill Rosa", "hatch"])
+  game = sire_cleared()
   expect ask(game, "odds") == """
     Your loft, as estimated from the studbook:
     Name   Sex  Pts | lace  squint red   | muffs webbed pearl | crest  wry
@@ -586,9 +537,7 @@ test "the odds and forecast of a hen whose chick must carry wry" {
 }
 
 test "the odds and forecast of a chick of two cleared parents" {
-  var game = Game.new(4)
-  game = after(game, ["test Flora crest", "pair Alfie Bess 6", "hatch", "show"])
-  game = after(game, ["pair Alfie Flora 4", "sell Lottie Kitty June Ivor", "hatch"])
+  game = parents_cleared_first()
   expect ask(game, "odds") == """
     Your loft, as estimated from the studbook:
     Name   Sex  Pts | lace  squint red   | muffs webbed pearl | crest wry
@@ -640,8 +589,7 @@ test "the odds and forecast of a chick of two cleared parents" {
 }
 
 test "a later test mating clears a chick, and selling that pair changes nothing" {
-  var game = Game.new(4)
-  game = after(game, ["test Flora crest", "pair Alfie Flora 2", "hatch"])
+  var game = dam_cleared()
   expect ask(game, "odds Gus") == """
     The genes of Gus, as estimated from the studbook:
     Gene    No copy  One copy  Two copies
@@ -655,8 +603,10 @@ test "a later test mating clears a chick, and selling that pair changes nothing"
     wry     75%      25%       never
     Clean strand: lace never, muffs never, crest 3%
     """
-  game = after(game, ["show"])
-  game = after(game, ["sell Cedric Dot", "pair Alfie Bess 6", "hatch"])
+  game = parents_cleared_later()
+  chart = ask(game, "odds")
+  expect ["Alfie", "Flora", "Gus", "Hugo"].map(bird => charted(chart, bird, :wry))
+    == ["<5%", "-", "<5%", "<5%"]
   cleared = """
     The genes of Gus, as estimated from the studbook:
     Gene    No copy  One copy  Two copies
@@ -692,14 +642,7 @@ test "a later test mating clears a chick, and selling that pair changes nothing"
 }
 
 test "the odds of an inbred loft, before and after a lab test" {
-  var game = Game.new(8)
-  game = after(game, ["pair Cedric Flora", "pair Alfie Bess", "sell Dot Edgar", "hatch", "show"])
-  game = after(game, ["pair Cedric Flora", "pair Hugo Lottie"])
-  game = after(game, ["sell Alfie Bess Gus Ivor Jasper Kit Mabel Ned", "hatch", "show"])
-  game = after(game, ["pair Rufus Tilly", "pair Cedric Una"])
-  game = after(game, ["sell Flora Hugo Lottie Otto Polly Queeny Sadie Victor", "hatch", "show"])
-  game = after(game, ["pair Zeke Bonnie", "pair Xavier Tilly"])
-  game = after(game, ["sell Cedric Rufus Una Walter Yvette Amos Cora Duke", "hatch", "show"])
+  var game = inbred_loft()
   expect ask(game, "odds") == """
     Your loft, as estimated from the studbook:
     Name   Sex  Pts | lace   squint red   | muffs  webbed pearl | crest wry

@@ -1,6 +1,7 @@
 import random
 import ./commands { Verb }
 import ./helpers/games { after }
+import ./helpers/lofts { first_autumn }
 import ./helpers/random_play { random_line }
 
 // Every game starts with the cocks Alfie, Cedric and Edgar, and the hens Bess, Dot and Flora.
@@ -39,8 +40,7 @@ test "a sale gives a count in place of the names just when they'd pass 80 column
       "You sell Alfie, Bess, Cedric, Dot, Gus, Hugo, Ivor, Jasper, Lionel for 24 coins.",
     ),
   )
-  var current =
-    after(Game.new(3), ["pair Alfie Bess", "pair Cedric Dot", "sell Edgar Flora", "hatch"])
+  var current = first_autumn()
   expect respond(edit current, "sell Alfie Bess Cedric Dot {birds}") == :answer(reply)
 }
 
