@@ -1,153 +1,13 @@
-// The owner's examples of odds.
-import ./game { Game }
-import ./helpers/games { after, ask }
-import ./helpers/lofts {
-  dam_cleared, first_autumn, fourth_spring, inbred_loft, parents_cleared_first,
-  parents_cleared_later, sire_cleared, two_pairs,
+// The owner's examples of `odds` with no name, which charts the loft.
+import ../game { Game }
+import ../helpers/games { after, ask }
+import ../helpers/lofts {
+  first_autumn, inbred_loft, parents_cleared_first, parents_cleared_later, sire_cleared, two_pairs,
 }
-import ./helpers/printed { charted }
-import ./session { respond }
-
-test "the odds of ordinary stock" {
-  var game = Game.new(3)
-  expect ask(game, "odds Alfie") == """
-    The genes of Alfie, as estimated from the studbook:
-    Gene    No copy  One copy  Two copies
-    lace    sure     never     never
-    squint  sure     never     never
-    red     50%      50%       never
-    muffs   sure     never     never
-    webbed  sure     never     never
-    pearl   50%      50%       never
-    crest   50%      50%       never
-    wry     50%      50%       never
-    Clean strand: lace never, muffs never, crest never
-    """
-  expect ask(game, "odds BESS") == """
-    The genes of Bess, as estimated from the studbook:
-    Gene    No copy  One copy  Two copies
-    lace    never    80%       20%
-    squint  never    80%       20%
-    red     never    never     sure
-    muffs   sure     never     never
-    webbed  sure     never     never
-    pearl   50%      50%       never
-    crest   never    never     sure
-    wry     never    never     sure
-    Clean strand: lace never, muffs never, crest never
-    """
-}
-
-test "a lab test changes a chick's odds, and a sale doesn't" {
-  var game = first_autumn()
-  expect ask(game, "odds Mabel") == """
-    The genes of Mabel, as estimated from the studbook:
-    Gene    No copy  One copy  Two copies
-    lace    never    sure      never
-    squint  never    sure      never
-    red     60%      40%       never
-    muffs   never    sure      never
-    webbed  never    sure      never
-    pearl   60%      40%       never
-    crest   61%      39%       never
-    wry     61%      39%       never
-    Clean strand: lace never, muffs never, crest 5%
-    """
-  game = after(game, ["test Dot crest"])
-  after_test = """
-    The genes of Mabel, as estimated from the studbook:
-    Gene    No copy  One copy  Two copies
-    lace    never    sure      never
-    squint  never    sure      never
-    red     60%      40%       never
-    muffs   never    sure      never
-    webbed  never    sure      never
-    pearl   60%      40%       never
-    crest   75%      25%       never
-    wry     75%      25%       never
-    Clean strand: lace never, muffs never, crest 3%
-    """
-  expect ask(game, "odds Mabel") == after_test
-  game = after(game, ["sell Dot Cedric Gus Ivor"])
-  expect ask(game, "odds Mabel") == after_test
-  expect ask(game, "odds Alfie") == """
-    The genes of Alfie, as estimated from the studbook:
-    Gene    No copy  One copy  Two copies
-    lace    sure     never     never
-    squint  sure     never     never
-    red     94%      6%        never
-    muffs   sure     never     never
-    webbed  sure     never     never
-    pearl   60%      40%       never
-    crest   never    sure      never
-    wry     never    sure      never
-    Clean strand: lace never, muffs never, crest never
-    """
-}
-
-test "chicks change their parents' odds" {
-  game = first_autumn()
-  expect ask(game, "odds Alfie") == """
-    The genes of Alfie, as estimated from the studbook:
-    Gene    No copy  One copy  Two copies
-    lace    sure     never     never
-    squint  sure     never     never
-    red     94%      6%        never
-    muffs   sure     never     never
-    webbed  sure     never     never
-    pearl   60%      40%       never
-    crest   never    sure      never
-    wry     never    sure      never
-    Clean strand: lace never, muffs never, crest never
-    """
-  expect ask(game, "odds Hugo") == """
-    The genes of Hugo, as estimated from the studbook:
-    Gene    No copy  One copy  Two copies
-    lace    never    sure      never
-    squint  never    sure      never
-    red     never    sure      never
-    muffs   sure     never     never
-    webbed  sure     never     never
-    pearl   60%      40%       never
-    crest   never    never     sure
-    wry     never    sure      never
-    Clean strand: lace never, muffs never, crest sure
-    """
-  expect ask(game, "odds Flora") == """
-    The genes of Flora, as estimated from the studbook:
-    Gene    No copy  One copy  Two copies
-    lace    sure     never     never
-    squint  sure     never     never
-    red     50%      50%       never
-    muffs   sure     never     never
-    webbed  sure     never     never
-    pearl   50%      50%       never
-    crest   50%      50%       never
-    wry     50%      50%       never
-    Clean strand: lace never, muffs never, crest never
-    """
-}
-
-test "the odds of a bird in the fourth year" {
-  game = fourth_spring()
-  expect ask(game, "odds Yorick") == """
-    The genes of Yorick, as estimated from the studbook:
-    Gene    No copy  One copy  Two copies
-    lace    never    64%       36%
-    squint  never    68%       32%
-    red     never    never     sure
-    muffs   never    sure      never
-    webbed  46%      54%       never
-    pearl   never    sure      never
-    crest   never    never     sure
-    wry     9%       91%       never
-    Clean strand: lace 10%, muffs 52%, crest sure
-    """
-}
+import ../helpers/printed { charted }
 
 test "the odds of the first loft" {
-  game = Game.new(3)
-  expect ask(game, "odds") == """
+  expect ask(Game.new(3), "odds") == """
     Your loft, as estimated from the studbook:
     Name   Sex  Pts | lace  squint red   | muffs webbed pearl | crest wry
     Alfie  cock  45 | -     -      50%   | -     -      50%   | 50%   50%
@@ -161,9 +21,20 @@ test "the odds of the first loft" {
     """
 }
 
-test "the loft's odds leave out the pairs, work in autumn, and leave the loft's chart as it was" {
-  var game = after(two_pairs(), ["sell Edgar Flora"])
-  expect ask(game, "ODDS") == """
+test "the odds of an empty loft, and of one bird with no hints" {
+  empty = after(Game.new(3), ["sell Alfie Bess Cedric Dot Edgar Flora"])
+  expect ask(empty, "odds") == "The loft is empty."
+  expect ask(after(empty, ["buy 1"]), "odds") == """
+    Your loft, as estimated from the studbook:
+    Name Sex  Pts | lace  squint red   | muffs webbed pearl | crest wry
+    Gus  cock  60 | SHOWS SHOWS  SHOWS | HALF  must   50%   | SHOWS SHOWS
+    SHOWS, HALF: you can see it   must: carries it unseen   %: might   -: can't
+    *: sure to have a clean strand, with the feather but not its flaw
+    """
+}
+
+test "the loft's odds leave out the pairs" {
+  expect ask(after(two_pairs(), ["sell Edgar Flora"]), "ODDS") == """
     Your loft, as estimated from the studbook:
     Name   Sex  Pts | lace  squint red   | muffs webbed pearl | crest wry
     Alfie  cock  45 | -     -      50%   | -     -      50%   | 50%   50%
@@ -173,7 +44,10 @@ test "the loft's odds leave out the pairs, work in autumn, and leave the loft's 
     SHOWS, HALF: you can see it   must: carries it unseen   %: might   -: can't
     *: sure to have a clean strand, with the feather but not its flaw
     """
-  game = after(game, ["hatch"])
+}
+
+test "the loft's odds work in autumn, and leave the loft's chart as it was" {
+  game = first_autumn()
   expect ask(game, "odds") == """
     Your loft, as estimated from the studbook:
     Name   Sex  Pts | lace  squint red   | muffs webbed pearl | crest  wry
@@ -212,8 +86,8 @@ test "the loft's odds leave out the pairs, work in autumn, and leave the loft's 
 }
 
 test "a lab test changes the loft's odds, and a sale only takes rows away" {
-  var game = after(first_autumn(), ["test Dot crest"])
-  expect ask(game, "odds") == """
+  tested = after(first_autumn(), ["test Dot crest"])
+  expect ask(tested, "odds") == """
     Your loft, as estimated from the studbook:
     Name   Sex  Pts | lace  squint red   | muffs webbed pearl | crest  wry
     Alfie  cock  45 | -     -      10%   | -     -      40%   | must   must
@@ -231,8 +105,7 @@ test "a lab test changes the loft's odds, and a sale only takes rows away" {
     SHOWS, HALF: you can see it   must: carries it unseen   %: might   -: can't
     *: sure to have a clean strand, with the feather but not its flaw
     """
-  game = after(game, ["sell Dot Cedric Gus Ivor"])
-  expect ask(game, "odds") == """
+  expect ask(after(tested, ["sell Dot Cedric Gus Ivor"]), "odds") == """
     Your loft, as estimated from the studbook:
     Name   Sex  Pts | lace  squint red   | muffs webbed pearl | crest  wry
     Alfie  cock  45 | -     -      10%   | -     -      40%   | must   must
@@ -249,8 +122,7 @@ test "a lab test changes the loft's odds, and a sale only takes rows away" {
 }
 
 test "exactly 25% is charted as 30%" {
-  var game = Game.new(4)
-  game = after(game, ["test Alfie crest", "pair Alfie Flora 2", "hatch"])
+  game = after(Game.new(4), ["test Alfie crest", "pair Alfie Flora 2", "hatch"])
   expect ask(game, "odds") == """
     Your loft, as estimated from the studbook:
     Name   Sex  Pts | lace  squint red   | muffs webbed pearl | crest wry
@@ -268,8 +140,7 @@ test "exactly 25% is charted as 30%" {
 }
 
 test "Lottie's wry is rounded just once, to 20%, though her own odds say 25%" {
-  var game = Game.new(13)
-  game = after(game, ["pair Edgar Flora 3", "pair Cedric Dot 3", "hatch", "show"])
+  var game = after(Game.new(13), ["pair Edgar Flora 3", "pair Cedric Dot 3", "hatch", "show"])
   game = after(game, ["pair Jasper Lottie 3", "pair Ivor Kitty 3"])
   game = after(game, ["sell Alfie Bess Cedric Dot Edgar Flora", "hatch"])
   expect ask(game, "odds") == """
@@ -305,23 +176,8 @@ test "Lottie's wry is rounded just once, to 20%, though her own odds say 25%" {
     """
 }
 
-test "the odds of an empty loft, and of one bird with no hints" {
-  var game = Game.new(3)
-  game = after(game, ["sell Alfie Bess Cedric Dot Edgar Flora"])
-  expect ask(game, "odds") == "The loft is empty."
-  game = after(game, ["buy 1"])
-  expect ask(game, "odds") == """
-    Your loft, as estimated from the studbook:
-    Name Sex  Pts | lace  squint red   | muffs webbed pearl | crest wry
-    Gus  cock  60 | SHOWS SHOWS  SHOWS | HALF  must   50%   | SHOWS SHOWS
-    SHOWS, HALF: you can see it   must: carries it unseen   %: might   -: can't
-    *: sure to have a clean strand, with the feather but not its flaw
-    """
-}
-
-test "the odds of a hen whose chick must carry wry" {
-  game = sire_cleared()
-  expect ask(game, "odds") == """
+test "a hen is charted as a likely carrier, once her chick's sire has been cleared" {
+  expect ask(sire_cleared(), "odds") == """
     Your loft, as estimated from the studbook:
     Name   Sex  Pts | lace  squint red   | muffs webbed pearl | crest  wry
     Alfie  cock  52 | SHOWS SHOWS  50%   | HALF  must   50%   | 50%    50%
@@ -339,37 +195,10 @@ test "the odds of a hen whose chick must carry wry" {
     SHOWS, HALF: you can see it   must: carries it unseen   %: might   -: can't
     *: sure to have a clean strand, with the feather but not its flaw
     """
-  expect ask(game, "odds Flora") == """
-    The genes of Flora, as estimated from the studbook:
-    Gene    No copy  One copy  Two copies
-    lace    sure     never     never
-    squint  sure     never     never
-    red     50%      50%       never
-    muffs   sure     never     never
-    webbed  sure     never     never
-    pearl   85%      15%       never
-    crest   1%       99%       never
-    wry     1%       99%       never
-    Clean strand: lace never, muffs never, crest never
-    """
-  expect ask(game, "odds Cedric") == """
-    The genes of Cedric, as estimated from the studbook:
-    Gene    No copy  One copy  Two copies
-    lace    sure     never     never
-    squint  sure     never     never
-    red     99%      1%        never
-    muffs   never    sure      never
-    webbed  never    sure      never
-    pearl   never    sure      never
-    crest   99%      1%        never
-    wry     99%      1%        never
-    Clean strand: lace never, muffs never, crest never
-    """
 }
 
-test "the odds of a chick of two cleared parents" {
-  game = parents_cleared_first()
-  expect ask(game, "odds") == """
+test "the chicks of two cleared parents are cleared" {
+  expect ask(parents_cleared_first(), "odds") == """
     Your loft, as estimated from the studbook:
     Name   Sex  Pts | lace  squint red   | muffs webbed pearl | crest wry
     Alfie  cock  50 | -     -      SHOWS | -     -      30%   | <5%   <5%
@@ -387,57 +216,14 @@ test "the odds of a chick of two cleared parents" {
     SHOWS, HALF: you can see it   must: carries it unseen   %: might   -: can't
     *: sure to have a clean strand, with the feather but not its flaw
     """
-  expect ask(game, "odds Monty") == """
-    The genes of Monty, as estimated from the studbook:
-    Gene    No copy  One copy  Two copies
-    lace    never    sure      never
-    squint  never    sure      never
-    red     never    sure      never
-    muffs   never    sure      never
-    webbed  never    sure      never
-    pearl   64%      36%       never
-    crest   >99%     <1%       never
-    wry     >99%     <1%       never
-    Clean strand: lace never, muffs never, crest <1%
-    """
 }
 
-test "a later test mating clears a chick, and selling that pair changes nothing" {
-  var game = dam_cleared()
-  expect ask(game, "odds Gus") == """
-    The genes of Gus, as estimated from the studbook:
-    Gene    No copy  One copy  Two copies
-    lace    sure     never     never
-    squint  sure     never     never
-    red     never    sure      never
-    muffs   never    sure      never
-    webbed  never    sure      never
-    pearl   60%      40%       never
-    crest   75%      25%       never
-    wry     75%      25%       never
-    Clean strand: lace never, muffs never, crest 3%
-    """
+test "a later test mating clears the chicks too, even once that pair is sold" {
   game = parents_cleared_later()
   chart = ask(game, "odds")
   expect ["Alfie", "Flora", "Gus", "Hugo"].map(bird => charted(chart, bird, :wry))
     == ["<5%", "-", "<5%", "<5%"]
-  cleared = """
-    The genes of Gus, as estimated from the studbook:
-    Gene    No copy  One copy  Two copies
-    lace    sure     never     never
-    squint  sure     never     never
-    red     never    sure      never
-    muffs   never    sure      never
-    webbed  never    sure      never
-    pearl   64%      36%       never
-    crest   >99%     <1%       never
-    wry     >99%     <1%       never
-    Clean strand: lace never, muffs never, crest <1%
-    """
-  expect ask(game, "odds Gus") == cleared
-  game = after(game, ["sell Alfie Bess"])
-  expect ask(game, "odds Gus") == cleared
-  expect ask(game, "odds") == """
+  expect ask(after(game, ["sell Alfie Bess"]), "odds") == """
     Your loft, as estimated from the studbook:
     Name   Sex  Pts | lace  squint red   | muffs webbed pearl | crest wry
     Edgar  cock  48 | -     -      50%   | -     -      50%   | SHOWS SHOWS
@@ -456,7 +242,7 @@ test "a later test mating clears a chick, and selling that pair changes nothing"
 }
 
 test "the odds of an inbred loft, before and after a lab test" {
-  var game = inbred_loft()
+  game = inbred_loft()
   expect ask(game, "odds") == """
     Your loft, as estimated from the studbook:
     Name   Sex  Pts | lace   squint red   | muffs  webbed pearl | crest wry
@@ -475,8 +261,7 @@ test "the odds of an inbred loft, before and after a lab test" {
     SHOWS, HALF: you can see it   must: carries it unseen   %: might   -: can't
     *: sure to have a clean strand, with the feather but not its flaw
     """
-  game = after(game, ["test Lulu pearl"])
-  expect ask(game, "odds") == """
+  expect ask(after(game, ["test Lulu pearl"]), "odds") == """
     Your loft, as estimated from the studbook:
     Name   Sex  Pts | lace   squint red   | muffs  webbed pearl | crest wry
     Tilly  hen   57 | SHOWS  SHOWS  SHOWS | HALF   must   40%   | 20%   20%
@@ -494,23 +279,4 @@ test "the odds of an inbred loft, before and after a lab test" {
     SHOWS, HALF: you can see it   must: carries it unseen   %: might   -: can't
     *: sure to have a clean strand, with the feather but not its flaw
     """
-  expect ask(game, "odds Cedric") == """
-    The genes of Cedric, as estimated from the studbook:
-    Gene    No copy  One copy  Two copies
-    lace    sure     never     never
-    squint  sure     never     never
-    red     never    sure      never
-    muffs   never    sure      never
-    webbed  never    sure      never
-    pearl   never    never     sure
-    crest   73%      27%       never
-    wry     73%      27%       never
-    Clean strand: lace never, muffs never, crest never
-    """
-}
-
-test "odds takes one bird, which has to be in the studbook" {
-  var game = Game.new(3)
-  expect respond(edit game, "odds Alfie Bess") == :refusal("Type it like this: odds [NAME]")
-  expect respond(edit game, "odds Zed") == :refusal("No bird is called \"Zed\".")
 }
