@@ -63,8 +63,10 @@ proof fn outcome_by_chromosome(chick: Genome, outcome: Outcome) {
 }
 
 spec fn suits_first(chick: Genome, outcome: Outcome, count: Int) -> Bool {
-  every on: Chromosome {
-    if Int(on) < count and outcome.involves(on) { outcome.suits(on, makeup_of(chick, on)) }
+  every chromosome: Chromosome {
+    if Int(chromosome) < count and outcome.involves(chromosome) {
+      outcome.suits(chromosome, makeup_of(chick, chromosome))
+    }
   }
 }
 
@@ -148,7 +150,13 @@ fn all_of(sire: Odds, dam: Odds, chromosome: Chromosome, makeups: [Makeup], chic
   }
 
   seen = [Sighting { makeups, chicks }]
-  own = sire.on(chromosome)
-  chances = likelihoods(own, is_sire: true, mate: dam.on(chromosome), on: chromosome, seen: seen)
+  own = sire.weights(chromosome)
+  chances = likelihoods(
+    own,
+    is_sire: true,
+    mate: dam.weights(chromosome),
+    chromosome: chromosome,
+    seen: seen,
+  )
   total(products(own, chances))
 }

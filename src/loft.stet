@@ -114,7 +114,7 @@ pub proof fn studbook_is_true(loft: Loft, id: Id, gene: Gene) {
 }
 
 // Whatever the odds call certain or impossible is so of the bird's hidden genes.
-pub proof fn odds_are_true(loft: Loft, id: Id, gene: Gene, copies: Copies, on: Chromosome) {
+pub proof fn odds_are_true(loft: Loft, id: Id, gene: Gene, copies: Copies, chromosome: Chromosome) {
   require id < loft.records.size
 
   spec real = loft.genomes[id]
@@ -122,8 +122,8 @@ pub proof fn odds_are_true(loft: Loft, id: Id, gene: Gene, copies: Copies, on: C
     (if found[0].of_copies(gene, copies) returns said {
       admits(said, real.at(gene).copies() == copies)
     })
-      and if found[0].of_clean_strand(on) returns said {
-        admits(said, studbook.is_clean(real, on.feather))
+      and if found[0].of_clean_strand(chromosome) returns said {
+        admits(said, studbook.is_clean(real, chromosome.feather))
       }
   }
 }

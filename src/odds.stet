@@ -19,12 +19,12 @@ pub type Weights = List<Nat>
 // One bird's final odds.
 pub data Odds { by_chromosome: List<Weights> }
 
-pub fn Odds.on(self, chromosome: Chromosome) -> [Nat] { @by_chromosome[Int(chromosome)] }
+pub fn Odds.weights(self, chromosome: Chromosome) -> [Nat] { @by_chromosome[Int(chromosome)] }
 
 // Whether the odds give some weight to a bird with these genes.
 pub spec fn allow_for(odds: Odds, genome: Genome) -> Bool {
-  odds.by_chromosome.size == 3 and every on: Chromosome {
-    has_weight(odds.by_chromosome[Int(on)], makeup_of(genome, on))
+  odds.by_chromosome.size == 3 and every chromosome: Chromosome {
+    has_weight(odds.by_chromosome[Int(chromosome)], makeup_of(genome, chromosome))
   }
 }
 
@@ -34,7 +34,7 @@ pub fn Odds.of_copies(self, gene: Gene, copies: Copies) -> Chance {
   }
 
   chance_of(
-    @on(Chromosome.of_gene(gene)),
+    @weights(Chromosome.of_gene(gene)),
     makeups_where(makeup => genotype(makeup, gene).copies() == copies),
   )
 }
@@ -46,7 +46,7 @@ pub fn Odds.of_carrying(self, gene: Gene, rounding: Rounding) -> Chance {
   }
 
   chance_of(
-    @on(Chromosome.of_gene(gene)),
+    @weights(Chromosome.of_gene(gene)),
     makeups_where(makeup => genotype(makeup, gene).copies() > 0),
     rounding,
   )
@@ -57,7 +57,7 @@ pub fn Odds.of_clean_strand(self, chromosome: Chromosome) -> Chance {
     if allow_for(self, genome) { admits(result, is_clean(genome, chromosome.feather)) }
   }
 
-  chance_of(@on(chromosome), makeups_where(has_clean_strand))
+  chance_of(@weights(chromosome), makeups_where(has_clean_strand))
 }
 
 fn chance_of(weights: [Nat], makeups: [Makeup], rounding: Rounding = :ones) -> Chance {
@@ -111,12 +111,12 @@ spec fn keep(clues: [Clue], makeup: Makeup) -> Bool {
   every clue in clues { has_weight(clue.chances, makeup) }
 }
 
-spec fn allows_all(round: Round, truth: [Genome], on: Chromosome) -> Bool {
+spec fn allows_all(round: Round, truth: [Genome], chromosome: Chromosome) -> Bool {
   round.pages.size == truth.size
     and round.elsewhere.size == truth.size
     and round.pedigree.size <= truth.size
     and every id in 0..truth.size {
-      spec real = makeup_of(truth[id], on)
+      spec real = makeup_of(truth[id], chromosome)
       round.pages[id].has(real)
         and keep(round.elsewhere[id], real)
         and if id < round.pedigree.size { has_weight(round.pedigree[id], real) }
@@ -169,8 +169,8 @@ fn all_but_each(clues: [Clue]) -> List<Clue> {
 // The odds that stand for one bird of a pair. They leave out that pair's own chicks, which would
 // otherwise count twice.
 fn Round.apart_from(self, parents: Parents, id: Id) -> Weights {
-  claim every truth: List<Genome>, on: Chromosome {
-    if allows_all(self, truth, on) { has_weight(result, makeup_of(truth[id], on)) }
+  claim every truth: List<Genome>, chromosome: Chromosome {
+    if allows_all(self, truth, chromosome) { has_weight(result, makeup_of(truth[id], chromosome)) }
   }
 
   match @elsewhere[id].first_where(clue => clue.parents == parents) {
@@ -214,18 +214,18 @@ fn ordinary(chromosome: Chromosome) -> Weights {
   joined(stock, stock)
 }
 
-fn bred(on: Chromosome, sire: [Nat], dam: [Nat]) -> Weights {
+fn bred(chromosome: Chromosome, sire: [Nat], dam: [Nat]) -> Weights {
   claim every chick: Genome, cock: Genome, hen: Genome {
     if inherits(chick, cock, hen)
-        and has_weight(sire, makeup_of(cock, on))
-        and has_weight(dam, makeup_of(hen, on)) {
-      has_weight(result, makeup_of(chick, on))
+        and has_weight(sire, makeup_of(cock, chromosome))
+        and has_weight(dam, makeup_of(hen, chromosome)) {
+      has_weight(result, makeup_of(chick, chromosome))
     }
   } by {
-    chick_can_be_raised(chick, cock, hen, on)
+    chick_can_be_raised(chick, cock, hen, chromosome)
   }
 
-  joined(gametes(on, sire), gametes(on, dam))
+  joined(gametes(chromosome, sire), gametes(chromosome, dam))
 }
 
 // Weighs each strand that a parent might pass on.
@@ -353,9 +353,18 @@ pub spec fn can_raise_all(sire: Makeup, dam: Makeup, seen: [Sighting]) -> Bool {
   }
 }
 
-spec fn are_of(seen: [Sighting], truth: [Genome], parents: Parents, on: Chromosome) -> Bool {
+spec fn are_of(
+  seen: [Sighting],
+  truth: [Genome],
+  parents: Parents,
+  chromosome: Chromosome,
+) -> Bool {
   if parents.sire < truth.size and parents.dam < truth.size {
-    can_raise_all(makeup_of(truth[parents.sire], on), makeup_of(truth[parents.dam], on), seen)
+    can_raise_all(
+      makeup_of(truth[parents.sire], chromosome),
+      makeup_of(truth[parents.dam], chromosome),
+      seen,
+    )
   } else {
     seen.size == 0
   }
@@ -407,7 +416,7 @@ pub fn likelihoods(
   own: [Nat],
   is_sire: Bool,
   mate: [Nat],
-  on: Chromosome,
+  chromosome: Chromosome,
   seen: [Sighting],
 ) -> Weights {
   claim every makeup: Makeup, other: Makeup {
@@ -419,7 +428,11 @@ pub fn likelihoods(
   }
 
   List.filled_by(makeup_count, makeup => {
-    if own[makeup].is_zero() { Nat.zero() } else { likelihood(makeup, is_sire, mate, on, seen) }
+    if own[makeup].is_zero() {
+      Nat.zero()
+    } else {
+      likelihood(makeup, is_sire, mate, chromosome, seen)
+    }
   })
 }
 
@@ -428,7 +441,13 @@ spec fn can_mate(own: Makeup, is_sire: Bool, other: Makeup, seen: [Sighting]) ->
 }
 
 // Weighs the chance of all these chicks together, given one parent's makeup and the other's odds.
-fn likelihood(own: Makeup, is_sire: Bool, mate: [Nat], on: Chromosome, seen: [Sighting]) -> Nat {
+fn likelihood(
+  own: Makeup,
+  is_sire: Bool,
+  mate: [Nat],
+  chromosome: Chromosome,
+  seen: [Sighting],
+) -> Nat {
   claim every other: Makeup {
     if has_weight(mate, other) and can_mate(own, is_sire, other, seen) { result.value() > 0 }
   }
@@ -437,7 +456,7 @@ fn likelihood(own: Makeup, is_sire: Bool, mate: [Nat], on: Chromosome, seen: [Si
   for other in 0..makeup_count {
     if mate[other].is_zero() { continue }
     (sire, dam) = if is_sire { (own, other) } else { (other, own) }
-    sum = sum.add(product(mate[other], all_raised(on, sire, dam, seen)))
+    sum = sum.add(product(mate[other], all_raised(chromosome, sire, dam, seen)))
   }
 
   sum

@@ -39,7 +39,9 @@ pub fn bird(records: [Record], id: Id) -> Text {
     rows.push(["{gene.name}"] + List.filled_by(3, copies => own.of_copies(gene, copies).words()))
   }
 
-  clean = Chromosome.all.map(on => "{on.feather.name} {own.of_clean_strand(on).words()}")
+  clean = Chromosome.all.map(
+    chromosome => "{chromosome.feather.name} {own.of_clean_strand(chromosome).words()}"
+  )
   titled("The genes of {name(records, id)}", rows) + "\nClean strand: {clean.join(", ")}"
 }
 
@@ -84,7 +86,9 @@ fn outcomes() -> List<Outcome> {
   looks + goals()
 }
 
-fn goals() -> List<Outcome> { Chromosome.all.map(on => Outcome.clean(on)) + [:champion] }
+fn goals() -> List<Outcome> {
+  Chromosome.all.map(chromosome => Outcome.clean(chromosome)) + [:champion]
+}
 
 fn label(outcome: Outcome) -> Text {
   match outcome {

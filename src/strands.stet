@@ -164,8 +164,8 @@ pub proof fn makeup_is_faithful(genome: Genome, chromosome: Chromosome) {
     == studbook.is_clean(genome, chromosome.feather)
 }
 
-pub proof fn chick_can_be_raised(chick: Genome, sire: Genome, dam: Genome, on: Chromosome) {
+pub proof fn chick_can_be_raised(chick: Genome, sire: Genome, dam: Genome, chromosome: Chromosome) {
   claim if inherits(chick, sire, dam) {
-    can_raise(makeup_of(sire, on), makeup_of(dam, on), makeup_of(chick, on))
+    can_raise(makeup_of(sire, chromosome), makeup_of(dam, chromosome), makeup_of(chick, chromosome))
   }
 }
