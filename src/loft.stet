@@ -164,9 +164,7 @@ pub fn Loft.missing_perches(self) -> Int {
   max(@perches.size + @expected_chicks() - perch_count, 0)
 }
 
-pub fn Loft.is_paired(self, id: Id) -> Bool { @pairs.any(pair => pair.has(id)) }
-
-pub fn Pair.has(self, id: Id) -> Bool { @parents.sire == id or @parents.dam == id }
+pub fn Loft.is_paired(self, id: Id) -> Bool { @pairs.any(pair => pair.parents.has(id)) }
 
 pub fn Loft.admit(edit self, bird: Newcomer, year: Int) -> Id {
   claim fails == (old @perches.size == perch_count)
@@ -221,7 +219,7 @@ pub fn Loft.unpair(edit self, id: Id) -> Pair {
   claim @pairs == pairs_without(old @pairs, id)
   claim if fails { self == old self }
 
-  at = @pairs.find_where(pair => pair.has(id)) else fail Refusal.not_paired(id)
+  at = @pairs.find_where(pair => pair.parents.has(id)) else fail Refusal.not_paired(id)
   @pairs.remove(at)
 }
 

@@ -324,7 +324,7 @@ fn clues_to(records: [Record], chromosome: Chromosome, round: Round, id: Id) -> 
 
   matings(records, id).map(parents => {
     is_sire = parents.sire == id
-    mate = round.apart_from(parents, if is_sire { parents.dam } else { parents.sire })
+    mate = round.apart_from(parents, parents.mate_of(id))
     seen = sightings(records, chromosome, round, parents)
     chances = likelihoods(round.pedigree[id], is_sire, mate, chromosome, seen)
     Clue { parents, chances: shortened(chances) }
@@ -336,9 +336,7 @@ fn matings(records: [Record], id: Id) -> List<Parents> {
 
   var found = List<Parents>()
   for record in records {
-    if record.parents is some(parents) and (parents.sire == id or parents.dam == id) {
-      found.push_unique(parents)
-    }
+    if record.parents is some(parents) and parents.has(id) { found.push_unique(parents) }
   }
 
   found

@@ -59,7 +59,7 @@ fn family(records: [Record], id: Id) -> List<Text> {
 
   for nest in chicks_of(records, id).chunks_by(chick => records[chick].year) {
     parents = records[nest[0]].parents else panic("a chick has parents")
-    mate = if parents.sire == id { parents.dam } else { parents.sire }
+    mate = parents.mate_of(id)
     brood = nest.map(chick => name(records, chick)).join(", ")
     lines.push("Year {records[nest[0]].year}, with {name(records, mate)}: {brood}")
   }
@@ -80,9 +80,7 @@ fn with_parents(records: [Record], id: Id) -> Text {
 fn chicks_of(records: [Record], id: Id) -> List<Id> {
   var chicks = List<Id>()
   for other, record in records {
-    if record.parents is some(parents) and (parents.sire == id or parents.dam == id) {
-      chicks.push(other)
-    }
+    if record.parents is some(parents) and parents.has(id) { chicks.push(other) }
   }
 
   chicks

@@ -6,6 +6,14 @@ pub type Id = Size
 pub type Sex = cock | hen
 pub data Parents { sire: Id, dam: Id }
 
+pub fn Parents.has(self, id: Id) -> Bool { @sire == id or @dam == id }
+
+pub fn Parents.mate_of(self, id: Id) -> Id {
+  require @has(id)
+
+  if @sire == id { @dam } else { @sire }
+}
+
 pub data Record {
   sex: Sex,
   year: Int,          // when it hatched, or came to the loft
