@@ -5,7 +5,7 @@ import ./names
 import ./records { Id }
 import ./session
 import ./show
-import ./studbook { deduce, has_clean_strand }
+import ./studbook { deduce, must_have_clean_strand }
 
 const feathers: List<Gene> = [:lace, :muffs, :crest]
 
@@ -18,7 +18,7 @@ fn say(edit game: Game, verb: Str, birds: [Id], rest: Str = "") {
 fn promise(game: Game, id: Id, feather: Gene) -> Int {
   wanted = deduce(game.loft.records, id, feather).copies
   unwanted = deduce(game.loft.records, id, neighbor(feather) else panic("a feather")).copies
-  if has_clean_strand(game.loft.records, id, feather) {
+  if must_have_clean_strand(game.loft.records, id, feather) {
     return 12 + 2 * (wanted.least + wanted.most) - unwanted.least - unwanted.most
   }
 

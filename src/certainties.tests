@@ -9,7 +9,7 @@ import ./helpers/random_play { random_game }
 import ./loft { true_genome }
 import ./names { name }
 import ./session { respond }
-import ./studbook { deduce, has_clean_strand }
+import ./studbook { deduce, must_have_clean_strand }
 
 const feathers: List<Gene> = [:lace, :muffs, :crest]
 
@@ -30,7 +30,7 @@ test "a bird's certainties are true, and are just the studbook's" (seed: u32) {
 
     for at, cell in clean_strands(reply) {
       expect cell != if is_really_clean(real, feathers[at]) { "never" } else { "sure" }
-      expect (cell == "sure") == has_clean_strand(records, id, feathers[at])
+      expect (cell == "sure") == must_have_clean_strand(records, id, feathers[at])
     }
   }
 }

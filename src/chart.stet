@@ -121,7 +121,7 @@ fn draw_cells(records: [Record], birds: [Id], cell_for: fn(Size, Gene) -> Cell) 
     record = records[id]
     score = "{show.score(record.looks)}".pad_start(3)
     rows.push(row([names.name(records, id), record.sex.name, score], gene => {
-      star = if studbook.has_clean_strand(records, id, gene) { "*" } else { "" }
+      star = if studbook.must_have_clean_strand(records, id, gene) { "*" } else { "" }
       "{cell_for(at, gene).text()}{star}"
     }))
   }

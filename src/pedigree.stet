@@ -7,7 +7,7 @@ import ./portrait
 import ./records { Id, Record }
 import ./screens { appearance, couple }
 import ./show
-import ./studbook { Bounds, Certainty, deduce, has_clean_strand }
+import ./studbook { Bounds, Certainty, deduce, must_have_clean_strand }
 
 // No page of the studbook depends on a hidden gene.
 pub proof fn pages_use_only_observations(one: Loft, other: Loft, id: Id) {
@@ -42,7 +42,7 @@ pub fn page(loft: Loft, id: Id) -> Text {
   lines.append(family(records, id))
   lines.push("\n{findings(records, id).trim_end()}")
   for feather in Gene.all {
-    if has_clean_strand(records, id, feather) and neighbor(feather) is some(flaw) {
+    if must_have_clean_strand(records, id, feather) and neighbor(feather) is some(flaw) {
       lines.push("* Sure to have a clean strand, with {feather.name} but not {flaw.name}.")
     }
   }

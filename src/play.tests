@@ -11,7 +11,7 @@ import ./names { name }
 import ./records { Id, Record }
 import ./screens
 import ./session { respond }
-import ./studbook { has_clean_strand }
+import ./studbook { must_have_clean_strand }
 
 // The birds whose genes the line can bring to light.
 fn revealed_by(line: Str, game: Game) -> List<Id> {
@@ -41,7 +41,7 @@ fn check_row(game: Game, id: Id, chart: Str) {
   for at, gene in Gene.all {
     cell = charted(chart, name(records, id), gene)
     copies = genome.from_sire[at] + genome.from_dam[at]
-    expect cell.ends_with("*") == has_clean_strand(records, id, gene)
+    expect cell.ends_with("*") == must_have_clean_strand(records, id, gene)
     if cell.ends_with("*") { expect is_really_clean(genome, gene) }
     expect match cell.trim_suffix("*") {
       "SHOWS" => copies == 2 or (copies == 1 and (gene == :lace or gene == :squint))
@@ -71,7 +71,8 @@ fn check_page(game: Game, id: Id) {
     expect cells[3].split_text(" or ").has("{from_sire + from_dam}")
     expect (cells.size == 4) == cells[3].contains(" or ")
     if cells.get(4) is some(evidence) { expect is_real_evidence(evidence, records, id, gene) }
-    expect page.contains("clean strand, with {gene.name} ") == has_clean_strand(records, id, gene)
+    expect page.contains("clean strand, with {gene.name} ")
+      == must_have_clean_strand(records, id, gene)
   }
 }
 

@@ -10,7 +10,7 @@ import ./names
 import ./portrait
 import ./records { Id, Parents, Record, Sex, explains }
 import ./show
-import ./studbook { deduce, has_clean_strand, is_clean }
+import ./studbook { deduce, must_have_clean_strand, is_clean }
 
 // Neither the loft's chart nor the news after a lab test depends on a hidden gene.
 pub proof fn charts_use_only_observations(one: Game, other: Game, earlier: [Record]) {
@@ -139,9 +139,9 @@ fn is_breakthrough(records: [Record], id: Id, feather: Gene) -> Bool {
   }
 
   parents = records[id].parents else return false
-  has_clean_strand(records, id, feather)
-    and not has_clean_strand(records, parents.sire, feather)
-    and not has_clean_strand(records, parents.dam, feather)
+  must_have_clean_strand(records, id, feather)
+    and not must_have_clean_strand(records, parents.sire, feather)
+    and not must_have_clean_strand(records, parents.dam, feather)
 }
 
 pub fn results(game: Game, results: Results) -> Text {

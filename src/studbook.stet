@@ -78,8 +78,8 @@ fn finding(records: [Record], known: Sheets, id: Id) -> Finding {
   }
 }
 
-// Returns true if the bird is sure to have a strand with this feather, but without its flaw.
-pub fn has_clean_strand(records: [Record], id: Id, feather: Gene) -> Bool uses nothing {
+// A clean strand has this feather, but not its flaw. A bird that must have one gets a star.
+pub fn must_have_clean_strand(records: [Record], id: Id, feather: Gene) -> Bool uses nothing {
   require id < records.size
 
   claim every truth: List<Genome> {

@@ -44,8 +44,8 @@ test "a flaw is traced through inbreeding to the bird that it must have passed t
 
 test "a feather without its flaw means a clean strand, and a feather with it doesn't" {
   records = [stock([]), stock([]), chick(0, 1, [:crest]), chick(0, 1, [:crest, :wry])]
-  expect [0, 1, 2, 3].filter(id => has_clean_strand(records, id, :crest)) == [2]
-  expect not has_clean_strand(records, 2, each(:wry, :red, :lace))
+  expect [0, 1, 2, 3].filter(id => must_have_clean_strand(records, id, :crest)) == [2]
+  expect not must_have_clean_strand(records, 2, each(:wry, :red, :lace))
 }
 
 test "a strand is clean if the flaw is sure to be on the other one" {
@@ -58,7 +58,7 @@ test "a strand is clean if the flaw is sure to be on the other one" {
     chick(0, 1, [:lace]),
     chick(sire, dam, [:lace, :squint]),
   ]
-  expect has_clean_strand(records, 4, :lace)
+  expect must_have_clean_strand(records, 4, :lace)
 }
 
 test "a lab result tells on the bird's relatives" {
@@ -204,7 +204,7 @@ test "a bird has a star exactly when every possibility has a clean strand" {
     for id in 0..records.size {
       for gene in Gene.all {
         is_due = deserves_star(records, id, gene)
-        expect has_clean_strand(records, id, gene) == is_due
+        expect must_have_clean_strand(records, id, gene) == is_due
         if is_due
             and neighbor(gene) is some(flaw)
             and copies(records, id, gene).0 <= copies(records, id, flaw).1 {
