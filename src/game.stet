@@ -109,6 +109,8 @@ pub fn Game.buy(edit self, lot: Int) -> Id {
 // The lab won't take a fee for what the studbook can already tell.
 pub fn Game.lab_test(edit self, id: Id, gene: Gene) -> Copies {
   claim if succeeds { only_adds_result(old @loft.records, @loft.records, id, gene) }
+
+  // The fee is written as 12 and not `lab_fee`, so that a slip in the constant is caught.
   claim if succeeds {
     @loft.records[id].tested(gene) == result and @coins == old @coins - 12
   }

@@ -54,6 +54,7 @@ pub type Loft {
   }
   // A bird's genes never change, not even to others that would fit the records.
   claim every method { (old @genomes).is_prefix_of(@genomes) }
+  // This is the owner's number and not `perch_count`, so that a slip in the constant is caught.
   claim @perches.size <= 12
   claim every id in @perches { id < @records.size }
   // The birds perch in the order that they came, so none has two perches.

@@ -45,7 +45,8 @@ pub fn respond(edit current: Game, line: Str) -> Reply uses nothing {
   }
 
   // A lab test is paid for, and records the one result that the line orders. No other command puts
-  // a hidden gene in the records.
+  // a hidden gene in the records. The fee is written as 12 and not `lab_fee`, so that a slip in the
+  // constant is caught.
   claim if result is :answer(_) and has_verb(line, "test") {
     current.coins == old current.coins - 12 and any id in 0..before.records.size, gene: Gene {
       orders_test(line, name(before.records, id), gene)
@@ -138,6 +139,7 @@ fn carry_out(edit game: Game, command: Command) -> Text? {
     }
   }
 
+  // The 12 is the lab's fee, written out as it is on `respond`.
   claim if succeeds and command is :test(id, gene) {
     game.coins == old game.coins - 12
       and only_adds_result(old game.loft.records, game.loft.records, id, gene)
