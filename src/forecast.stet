@@ -1,9 +1,10 @@
 // What a pair might raise, given the odds of its two birds.
 import big { Integer, Nat }
+import ./broods { Sighting, likelihoods }
 import ./chance { Chance, Percent, Tally, admits, nearest_percent, products, total }
 import ./genes { Gene, Genome, Look, inherits, look }
 import ./loft { Brood }
-import ./odds { Odds, Sighting, allow_for, likelihoods }
+import ./odds { Odds, allow_for }
 import ./show
 import ./strands {
   Chromosome, Makeup, all_chicks, chick_can_be_raised, has_clean_strand, look_of,

@@ -1,15 +1,13 @@
 // Weighs the strands that a bird might have, by the two rounds of steps in NOTES.md. Like the
 // studbook, it's given the records, and never a genome.
 import big { Nat }
-import ./chance {
-  Chance, Rounding, Tally, admits, has_weight, product, products, shortened, weighted_sum,
-}
+import ./broods { Sighting, can_raise_all, likelihoods }
+import ./chance { Chance, Rounding, Tally, admits, has_weight, products, shortened, weighted_sum }
 import ./genes { Copies, Gene, Genome, Genotype, inherits, is_ordinary }
 import ./records { Id, Parents, Record, explains }
 import ./strands {
   Chromosome, Makeup, can_pass, can_raise, chick_can_be_raised, from_dam, from_sire, genotype,
   haplotype_count, has_clean_strand, in_stock, makeup_count, makeup_of, makeups_where, passed_on,
-  raised,
 }
 import ./studbook { Certainty, Finding, deduce_all, is_clean, is_true_of }
 
@@ -342,15 +340,6 @@ fn matings(records: [Record], id: Id) -> List<Parents> {
   found
 }
 
-// Chicks that can't be told apart on a chromosome, and the makeups that they might have.
-pub data Sighting { makeups: List<Makeup>, chicks: Size }
-
-pub spec fn can_raise_all(sire: Makeup, dam: Makeup, seen: [Sighting]) -> Bool {
-  every sighting in seen {
-    any chick in sighting.makeups { can_raise(sire, dam, chick) }
-  }
-}
-
 spec fn are_of(
   seen: [Sighting],
   truth: [Genome],
@@ -406,68 +395,4 @@ fn sightings(
   }
 
   found
-}
-
-// For each makeup that a bird might have, weighs the chance that it and its mate would raise these
-// chicks.
-pub fn likelihoods(
-  own: [Nat],
-  is_sire: Bool,
-  mate: [Nat],
-  chromosome: Chromosome,
-  seen: [Sighting],
-) -> Weights {
-  claim every makeup: Makeup, other: Makeup {
-    if has_weight(own, makeup)
-        and has_weight(mate, other)
-        and can_mate(makeup, is_sire, other, seen) {
-      has_weight(result, makeup)
-    }
-  }
-
-  List.filled_by(makeup_count, makeup => {
-    if own[makeup].is_zero() {
-      Nat.zero()
-    } else {
-      likelihood(makeup, is_sire, mate, chromosome, seen)
-    }
-  })
-}
-
-spec fn can_mate(own: Makeup, is_sire: Bool, other: Makeup, seen: [Sighting]) -> Bool {
-  if is_sire { can_raise_all(own, other, seen) } else { can_raise_all(other, own, seen) }
-}
-
-// Weighs the chance of all these chicks together, given one parent's makeup and the other's odds.
-fn likelihood(
-  own: Makeup,
-  is_sire: Bool,
-  mate: [Nat],
-  chromosome: Chromosome,
-  seen: [Sighting],
-) -> Nat {
-  claim every other: Makeup {
-    if has_weight(mate, other) and can_mate(own, is_sire, other, seen) { result.value() > 0 }
-  }
-
-  var sum = Nat.zero()
-  for other in 0..makeup_count {
-    if mate[other].is_zero() { continue }
-    (sire, dam) = if is_sire { (own, other) } else { (other, own) }
-    sum = sum.add(product(mate[other], all_raised(chromosome, sire, dam, seen)))
-  }
-
-  sum
-}
-
-fn all_raised(chromosome: Chromosome, sire: Makeup, dam: Makeup, seen: [Sighting]) -> Nat {
-  claim if can_raise_all(sire, dam, seen) { result.value() > 0 }
-
-  var weight = Nat.from_u64(1)
-  for sighting in seen {
-    each_chick = Nat.from_u64(raised(chromosome, sire, dam, sighting.makeups))
-    weight = product(weight, each_chick.pow(sighting.chicks))
-  }
-
-  weight
 }
