@@ -2,8 +2,9 @@
 import ./chance { Percent }
 import ./genes { Gene, Genome, gene_count, look }
 import ./names
-import ./odds { Odds, allow_for, estimate }
+import ./odds { Odds, allow_for }
 import ./records { Id, Record, agrees_with, explains }
+import ./rounds { estimate }
 import ./show
 import ./studbook
 

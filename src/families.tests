@@ -4,8 +4,8 @@
 import random { Rng }
 import ./genes { Copies, Gene }
 import ./helpers/birds { chick, stock }
-import ./odds { estimate }
 import ./records { Id, Record }
+import ./rounds { estimate }
 
 // Birds that differ only in red, with their real copies of it.
 data Family { records: List<Record> = [], copies: List<Copies> = [] }

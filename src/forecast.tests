@@ -1,6 +1,6 @@
 import ./helpers/birds { genome, stock }
-import ./odds { estimate }
 import ./records { Record }
+import ./rounds { estimate }
 
 test "a whole brood comes from the same parents' strands" {
   // The sire carries red half the time, so no brood makes a red chick likelier than that.

@@ -4,11 +4,11 @@ import random { Rng }
 import ./chance { admits }
 import ./forecast { Outcome, at_least_one, each_chick, has_outcome }
 import ./genes { Copies, Gene, Genome, Looks, conceive, deal_ordinary, inherits, is_ordinary }
-import ./odds { estimate }
 import ./records {
   Id, Parents, Record, Sex, explains, keeps_ancestry, keeps_results, only_adds_birds,
   only_adds_result,
 }
+import ./rounds { estimate }
 import ./strands { Chromosome }
 import ./studbook
 

@@ -5,8 +5,8 @@ import ./forecast { Outcome, at_least_one, each_chick }
 import ./genes { Gene }
 import ./loft { Brood, Loft, look_alike }
 import ./names { name }
-import ./odds { estimate }
 import ./records { Id, Parents, Record }
+import ./rounds { estimate }
 import ./screens { couple, empty_loft }
 import ./strands { Chromosome }
 
