@@ -134,5 +134,5 @@ test "a count that the studbook has deduced weighs as much as a lab result, for 
   }
 
   birds = List.filled_by(records.size, id => Size(id))
-  expect chart.draw_odds(confirmed, birds) == chart.draw_odds(records, birds)
+  expect chart.draw(confirmed, birds, :odds) == chart.draw(records, birds, :odds)
 }

@@ -12,7 +12,7 @@ test "the chart has a column for each gene, grouped by chromosome" {
 
 test "the chart of odds has a chance in place of each question mark" {
   records = [stock([:lace, :squint]), stock([]), chick(0, 1, [:crest, :pearl])]
-  expect draw_odds(records, [0, 2]) == """
+  expect draw(records, [0, 2], :odds) == """
     Name   Sex  Pts | lace  squint red | muffs webbed pearl | crest  wry
     Alfie  cock  48 | SHOWS SHOWS  50% | -     -      must  | must   must
     Cedric cock  65 | -     -      40% | -     -      SHOWS | SHOWS* 90%
@@ -23,7 +23,7 @@ test "the chart of odds has a chance in place of each question mark" {
 test "a chance that rounds to 0% isn't called impossible" {
   (chicks, printed) = each((4, "10%"), (5, "<5%"), (400, "<5%"))
   records = [stock([]), stock([:red])] + List.filled(chicks, chick(0, 1, []))
-  expect charted(draw_odds(records, [0]), "Alfie", :red) == printed
+  expect charted(draw(records, [0], :odds), "Alfie", :red) == printed
 }
 
 fn with_red(take record: Record, copies: genes.Copies) -> Record {
@@ -38,5 +38,5 @@ test "a chance that rounds to 100% isn't called certain" {
   var records: List<Record> = [stock([]), with_red(stock([]), 0), stock([])]
   for _ in 0..generations { records.push(chick(1, records.size - 1, [])) }
   records.push(with_red(chick(0, records.size - 1, []), 1))
-  expect charted(draw_odds(records, [0]), "Alfie", :red) == printed
+  expect charted(draw(records, [0], :odds), "Alfie", :red) == printed
 }

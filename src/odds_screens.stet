@@ -29,7 +29,7 @@ pub proof fn odds_use_only_observations(one: Loft, other: Loft, id: Id, mate: Id
 
 pub fn perches(records: [Record], birds: [Id]) -> Text {
   if birds.is_empty() { return empty_loft }
-  "{title("Your loft")}\n{chart.draw_odds(records, birds)}\n{chart.legend("%")}"
+  "{title("Your loft")}\n{chart.draw_with_legend(records, birds, :odds)}"
 }
 
 pub fn bird(records: [Record], id: Id) -> Text {

@@ -77,7 +77,7 @@ pub const empty_loft = "The loft is empty."
 pub fn perches(game: Game) -> Text {
   records = game.loft.records
   if game.loft.perches.is_empty() { return empty_loft }
-  var lines: List<Text> = [chart.draw(records, game.loft.perches), chart.legend("?")]
+  var lines: List<Text> = [chart.draw_with_legend(records, game.loft.perches, :deductions)]
   lines.append(Gene.all.filter_map(gene => dead_end(records, game.loft.perches, gene)))
   for pair in game.loft.pairs { lines.push(paired(records, pair)) }
   lines.join("\n")
