@@ -19,6 +19,15 @@ test "the chart of odds has a chance in place of each question mark" {
     """
 }
 
+test "a row changes when it gains a star, though every cell stays the same" {
+  earlier = [stock([:lace, :squint]), stock([:lace, :squint]), chick(0, 1, [:lace, :squint])]
+  var later = copy earlier
+  later[2].tests[Int(Gene.squint)] = 1
+  later[2].tests[Int(Gene.lace)] = 2
+  (was, now) = (deduced_row(earlier, 2), deduced_row(later, 2))
+  expect was.cells == now.cells and was != now
+}
+
 // After n blue chicks of a red mate, the chance of red is 1 in 2^n + 1.
 test "a chance that rounds to 0% isn't called impossible" {
   (chicks, printed) = each((4, "10%"), (5, "<5%"), (400, "<5%"))

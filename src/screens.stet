@@ -1,7 +1,7 @@
 // What the game says. It can read the records, but no bird's genome.
 import printf
 import unicode
-import ./chart
+import ./chart { deduced_row }
 import ./commands { Mistake, Verb }
 import ./game { Entry, Game, Results, asking_price }
 import ./genes { Copies, Gene, Genome, Looks, neighbor }
@@ -98,7 +98,7 @@ pub fn has_copies(records: [Record], id: Id, gene: Gene, copies: Copies) -> Text
 
 // Charts the perched birds whose rows are different from what the earlier records gave.
 pub fn studbook_news(earlier: [Record], loft: Loft) -> Text {
-  changed = loft.perches.filter(id => chart.draw(earlier, [id]) != chart.draw(loft.records, [id]))
+  changed = loft.perches.filter(id => deduced_row(earlier, id) != deduced_row(loft.records, id))
   if changed.is_empty() {
     ""
   } else {
