@@ -1,6 +1,5 @@
 // Compares each printed `sure` and `never` with the birds' real genes, and with the studbook.
 import random
-import ./chart
 import ./genes { Gene, Genome, neighbor }
 import ./helpers/birds { genome, is_really_clean }
 import ./helpers/games { ask }
@@ -8,6 +7,7 @@ import ./helpers/printed { chart_cells, clean_strands, rows_of }
 import ./helpers/random_play { random_game }
 import ./loft { true_genome }
 import ./names { name }
+import ./screens/chart
 import ./session { respond }
 import ./studbook { deduce, must_have_clean_strand }
 

@@ -2,8 +2,8 @@
 import cli
 import io
 import ./game { Game }
-import ./guide
 import ./screens
+import ./screens/guide
 import ./session
 
 // Breed a show champion from a few ordinary pigeons.

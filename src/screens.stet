@@ -1,14 +1,14 @@
 // What the game says. It can read the records, but no bird's genome.
 import printf
 import unicode
-import ./chart { deduced_row }
 import ./commands { Mistake, Verb }
 import ./game { Entry, Game, Results, asking_price }
 import ./genes { Copies, Gene, Genome, Looks, neighbor }
 import ./loft { Loft, Pair, look_alike, max_brood, perch_count }
 import ./names
-import ./portrait
 import ./records { Id, Parents, Record, Sex, explains }
+import ./screens/chart { deduced_row }
+import ./screens/portrait
 import ./show
 import ./studbook { deduce, must_have_clean_strand, is_clean }
 

@@ -2,13 +2,13 @@
 import ./commands { Command, Mistake }
 import ./game { Game, pocket_money }
 import ./genes { Gene }
-import ./guide
 import ./loft { are_broods_of, is_pair_of, pairs_without }
 import ./names { name }
-import ./odds_screens
-import ./pedigree
 import ./records { keeps_ancestry, keeps_results, only_adds_birds, only_adds_result }
 import ./screens
+import ./screens/book
+import ./screens/estimates
+import ./screens/guide
 import ./typed { has_name_at, has_verb, orders_pair, orders_sale, orders_test, words_of }
 
 pub type Reply = answer(Text) | refusal(Text) | silence | goodbye
@@ -176,13 +176,13 @@ fn carry_out(edit game: Game, command: Command) -> Text? {
       results = game.hold_show()
       "{screens.results(game, results)}\n\nSpring comes round, with {screens.coins(pocket_money)} of pocket money.\n{screens.perches(game)}"
     }
-    :index => pedigree.index(game.loft)
-    :page(id) => pedigree.page(game.loft, id)
-    :loft_odds => odds_screens.perches(game.loft.records, game.loft.perches)
-    :odds(id) => odds_screens.bird(game.loft.records, id)
+    :index => book.index(game.loft)
+    :page(id) => book.page(game.loft, id)
+    :loft_odds => estimates.perches(game.loft.records, game.loft.perches)
+    :odds(id) => estimates.bird(game.loft.records, id)
     :forecast(one, other, chicks) =>
-      odds_screens.brood(game.loft.records, game.loft.as_parents(one, other), chicks)
-    :mates(id) => odds_screens.mates(game.loft.records, id, game.loft.possible_mates(id))
+      estimates.brood(game.loft.records, game.loft.as_parents(one, other), chicks)
+    :mates(id) => estimates.mates(game.loft.records, id, game.loft.possible_mates(id))
     :test(id, gene) => {
       before = copy game.loft.records
       copies = game.lab_test(id, gene)

@@ -1,12 +1,12 @@
 // The chart of birds and genes, which sets what each bird shows beside what the studbook deduces.
-import ./chance { Percent }
-import ./genes { Gene, Genome, Look, gene_count, look }
-import ./names
-import ./odds { Odds, allow_for }
-import ./records { Id, Record, agrees_with, explains }
-import ./rounds { estimate }
-import ./show
-import ./studbook
+import ../chance { Percent }
+import ../genes { Gene, Genome, Look, gene_count, look }
+import ../names
+import ../odds { Odds, allow_for }
+import ../records { Id, Record, agrees_with, explains }
+import ../rounds { estimate }
+import ../show
+import ../studbook
 
 // What a chart goes by, for the genes that don't show. `might` is its mark for one that's in doubt.
 pub table Basis | might: Str {

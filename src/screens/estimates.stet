@@ -1,14 +1,14 @@
 // Puts odds and forecasts into words.
 import unicode
+import ../forecast { Outcome, at_least_one, each_chick }
+import ../genes { Gene }
+import ../loft { Brood, Loft, look_alike }
+import ../names { name }
+import ../records { Id, Parents, Record }
+import ../rounds { estimate }
+import ../screens { couple, empty_loft }
+import ../strands { Chromosome }
 import ./chart
-import ./forecast { Outcome, at_least_one, each_chick }
-import ./genes { Gene }
-import ./loft { Brood, Loft, look_alike }
-import ./names { name }
-import ./records { Id, Parents, Record }
-import ./rounds { estimate }
-import ./screens { couple, empty_loft }
-import ./strands { Chromosome }
 
 // No odds or forecast depends on a hidden gene.
 pub proof fn odds_use_only_observations(one: Loft, other: Loft, id: Id, mate: Id, chicks: Brood) {

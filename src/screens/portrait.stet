@@ -1,5 +1,5 @@
 // Draws a pigeon. Each visible gene has its own part of the picture.
-import ./genes { Looks }
+import ../genes { Looks }
 
 // The capital letters and the colons stand for the parts that vary.
 const outline: List<Text> = [

@@ -1,5 +1,5 @@
-import ./helpers/birds { chick, stock }
-import ./helpers/printed { charted }
+import ../helpers/birds { chick, stock }
+import ../helpers/printed { charted }
 
 test "the chart has a column for each gene, grouped by chromosome" {
   records = [stock([:lace, :squint]), stock([]), chick(0, 1, [:crest, :pearl])]

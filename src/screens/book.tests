@@ -1,5 +1,5 @@
-import ./game { Game }
-import ./helpers/birds { chick, stock }
+import ../game { Game }
+import ../helpers/birds { chick, stock }
 
 test "the findings show each strand, with the evidence for what's certain" {
   var records = [stock([]), stock([:red, :crest, :wry]), chick(0, 1, [:crest])]

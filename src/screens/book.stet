@@ -1,13 +1,13 @@
 // The studbook's pages: one for each bird, perched or sold, and an index of them all.
 import unicode
-import ./genes { Gene, neighbor }
-import ./loft { Loft, look_alike }
-import ./names { name }
+import ../genes { Gene, neighbor }
+import ../loft { Loft, look_alike }
+import ../names { name }
+import ../records { Id, Record }
+import ../screens { appearance, couple }
+import ../show
+import ../studbook { Bounds, Certainty, deduce, must_have_clean_strand }
 import ./portrait
-import ./records { Id, Record }
-import ./screens { appearance, couple }
-import ./show
-import ./studbook { Bounds, Certainty, deduce, must_have_clean_strand }
 
 // No page of the studbook depends on a hidden gene.
 pub proof fn pages_use_only_observations(one: Loft, other: Loft, id: Id) {

@@ -1,5 +1,5 @@
-import ./genes { Gene }
-import ./helpers/birds { genome }
+import ../genes { Gene }
+import ../helpers/birds { genome }
 
 test "birds that look different are drawn differently" {
   var pictures = Set<Text>()

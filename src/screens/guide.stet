@@ -1,7 +1,7 @@
 // The pages that teach the game.
-import ./genes { Dominance, Gene }
-import ./loft { perch_count }
-import ./show { champion_score, plain_score, points }
+import ../genes { Dominance, Gene }
+import ../loft { perch_count }
+import ../show { champion_score, plain_score, points }
 
 pub const introduction = """
   You have {perch_count} perches, six ordinary pigeons and a dream: a show champion,
