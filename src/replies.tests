@@ -9,6 +9,7 @@ import ./loft { true_genome }
 import ./names
 import ./records { Id, Parents }
 import ./screens
+import ./screens/phrases { appearance, coins }
 import ./session { respond }
 import ./show
 
@@ -167,7 +168,7 @@ test "each lot that the market lists is bought by that number, at that price" (s
     bird = game.loft.records.last() else panic("a bird was bought")
     expect row[1] == bird.sex.name and row[2] == "{purse - game.coins}"
     expect row[3] == "{show.score(bird.looks)}"
-    expect row[4..] == words_in(screens.appearance(bird.looks))
+    expect row[4..] == words_in(appearance(bird.looks))
   }
 }
 
@@ -198,7 +199,7 @@ test "a sale of any size fits the screen, and names its birds whenever they'd fi
     :answer(reply) = respond(edit after, "sell {sold.join(" ")}") else panic("the birds are free")
     expect reply.size <= 80
 
-    price = screens.coins(after.coins - game.coins)
+    price = coins(after.coins - game.coins)
     in_full = "You sell {sold.join(", ")} for {price}."
     expect reply
       == if in_full.size <= 80 { in_full } else { "You sell {sold.size} birds for {price}." }

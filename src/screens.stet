@@ -3,11 +3,12 @@ import printf
 import unicode
 import ./commands { Mistake, Verb }
 import ./game { Entry, Game, Results, asking_price }
-import ./genes { Copies, Gene, Genome, Looks, neighbor }
+import ./genes { Gene, Genome, neighbor }
 import ./loft { Loft, Pair, look_alike, max_brood, perch_count }
 import ./names
-import ./records { Id, Parents, Record, Sex, explains }
+import ./records { Id, Record, Sex, explains }
 import ./screens/chart { deduced_row }
+import ./screens/phrases { appearance, coins, couple, empty_loft, has_copies, name_list }
 import ./screens/portrait
 import ./show
 import ./studbook { deduce, must_have_clean_strand, is_clean }
@@ -19,8 +20,6 @@ pub proof fn charts_use_only_observations(one: Game, other: Game, earlier: [Reco
   claim perches(one) == perches(other)
   claim studbook_news(earlier, one.loft) == studbook_news(earlier, other.loft)
 }
-
-pub fn coins(count: Int) -> Text { count.with_noun("coin", "coins") }
 
 pub fn help() -> Text { Verb.all.map(help_entry).join("\n") }
 
@@ -72,8 +71,6 @@ fn dead_end(records: [Record], birds: [Id], gene: Gene) -> Text? {
   }
 }
 
-pub const empty_loft = "The loft is empty."
-
 pub fn perches(game: Game) -> Text {
   records = game.loft.records
   if game.loft.perches.is_empty() { return empty_loft }
@@ -83,17 +80,8 @@ pub fn perches(game: Game) -> Text {
   lines.join("\n")
 }
 
-pub fn couple(records: [Record], parents: Parents) -> Text {
-  "{names.name(records, parents.sire)} and {names.name(records, parents.dam)}"
-}
-
 pub fn paired(records: [Record], pair: Pair) -> Text {
   "{couple(records, pair.parents)} are paired, for {Int(pair.chicks).with_noun("chick", "chicks")}."
-}
-
-pub fn has_copies(records: [Record], id: Id, gene: Gene, copies: Copies) -> Text {
-  amount = ["no copy", "one copy", "two copies"][copies]
-  "{names.name(records, id)} has {amount} of {gene.name}"
 }
 
 // Charts the perched birds whose rows are different from what the earlier records gave.
@@ -111,8 +99,7 @@ pub fn hatched(records: [Record], chicks: [Id]) -> Text {
   var lines: List<Text> = ["The eggs hatch, and by summer's end the chicks are in full feather."]
   for nest in chicks.chunks_by(id => records[id].parents) {
     parents = records[nest[0]].parents else panic("a chick has parents")
-    brood = nest.map(id => names.name(records, id)).join(", ")
-    lines.push("  {couple(records, parents)} raised {brood}.")
+    lines.push("  {couple(records, parents)} raised {name_list(records, nest)}.")
   }
 
   lines.push("\n" + chart.draw(records, chicks))
@@ -200,16 +187,6 @@ pub fn market(game: Game) -> Text {
   "The dealer has these ordinary birds:\n{unicode.format_table(rows, []).trim_end()}"
 }
 
-pub fn appearance(looks: Looks) -> Text {
-  shown = Gene.all.filter_map(gene => match looks.at(gene) {
-    :plain => none
-    :half => "half {gene.name}"
-    :full => "{gene.name}"
-  })
-
-  if shown.is_empty() { "plain" } else { shown.join(", ") }
-}
-
 pub fn bought(records: [Record], id: Id) -> Text {
   price = coins(asking_price(records[id].looks))
   "You pay {price}, and name the bird {names.name(records, id)}.\n{chart.draw(records, [id])}"
@@ -218,8 +195,7 @@ pub fn bought(records: [Record], id: Id) -> Text {
 const screen_width = 80
 
 pub fn sold(records: [Record], birds: [Id], earned: Int) -> Text {
-  listed = birds.map(id => names.name(records, id)).join(", ")
-  in_full = "You sell {listed} for {coins(earned)}."
+  in_full = "You sell {name_list(records, birds)} for {coins(earned)}."
   if in_full.size <= screen_width { return in_full }
   "You sell {birds.size} birds for {coins(earned)}."
 }

@@ -9,6 +9,7 @@ import ./screens
 import ./screens/book
 import ./screens/estimates
 import ./screens/guide
+import ./screens/phrases
 import ./typed { has_name_at, has_verb, orders_pair, orders_sale, orders_test, words_of }
 
 pub type Reply = answer(Text) | refusal(Text) | silence | goodbye
@@ -161,7 +162,7 @@ fn carry_out(edit game: Game, command: Command) -> Text? {
     }
     :unpair(id) => {
       pair = game.unpair(id)
-      "{screens.couple(game.loft.records, pair.parents)} are no longer paired."
+      "{phrases.couple(game.loft.records, pair.parents)} are no longer paired."
     }
     :sell(ids) => {
       var earned = 0
@@ -174,7 +175,7 @@ fn carry_out(edit game: Game, command: Command) -> Text? {
     }
     :show => {
       results = game.hold_show()
-      "{screens.results(game, results)}\n\nSpring comes round, with {screens.coins(pocket_money)} of pocket money.\n{screens.perches(game)}"
+      "{screens.results(game, results)}\n\nSpring comes round, with {phrases.coins(pocket_money)} of pocket money.\n{screens.perches(game)}"
     }
     :index => book.index(game.loft)
     :page(id) => book.page(game.loft, id)
@@ -186,7 +187,7 @@ fn carry_out(edit game: Game, command: Command) -> Text? {
     :test(id, gene) => {
       before = copy game.loft.records
       copies = game.lab_test(id, gene)
-      finding = screens.has_copies(game.loft.records, id, gene, copies)
+      finding = phrases.has_copies(game.loft.records, id, gene, copies)
       "The lab finds that {finding}.{screens.studbook_news(before, game.loft)}"
     }
     :market => screens.market(game)

@@ -4,9 +4,9 @@ import ../genes { Gene, neighbor }
 import ../loft { Loft, look_alike }
 import ../names { name }
 import ../records { Id, Record }
-import ../screens { appearance, couple }
 import ../show
 import ../studbook { Bounds, Certainty, deduce, must_have_clean_strand }
+import ./phrases { appearance, couple, name_list }
 import ./portrait
 
 // No page of the studbook depends on a hidden gene.
@@ -60,8 +60,9 @@ fn family(records: [Record], id: Id) -> List<Text> {
   for nest in chicks_of(records, id).chunks_by(chick => records[chick].year) {
     parents = records[nest[0]].parents else panic("a chick has parents")
     mate = parents.mate_of(id)
-    brood = nest.map(chick => name(records, chick)).join(", ")
-    lines.push("Year {records[nest[0]].year}, with {name(records, mate)}: {brood}")
+    lines.push(
+      "Year {records[nest[0]].year}, with {name(records, mate)}: {name_list(records, nest)}"
+    )
   }
 
   lines

@@ -6,9 +6,9 @@ import ../loft { Brood, Loft, look_alike }
 import ../names { name }
 import ../records { Id, Parents, Record }
 import ../rounds { estimate }
-import ../screens { couple, empty_loft }
 import ../strands { Chromosome }
 import ./chart
+import ./phrases { couple, empty_loft }
 
 // No odds or forecast depends on a hidden gene.
 pub proof fn odds_use_only_observations(one: Loft, other: Loft, id: Id, mate: Id, chicks: Brood) {
