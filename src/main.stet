@@ -4,6 +4,7 @@ import io
 import ./game { Game }
 import ./screens
 import ./screens/guide
+import ./screens/status
 import ./session
 
 // Breed a show champion from a few ordinary pigeons.
@@ -16,16 +17,16 @@ Options is cli.Cli { seed as "--seed NUMBER" }
 fn play(seed: Int) {
   var game = Game.new(seed), input = io.stdin()
   Console.print("THE FANCY PIGEON LOFT (game {seed})\n\n{guide.introduction}\n")
-  Console.print("{screens.perches(game)}\n\n{screens.status(game)}")
+  Console.print("{screens.perches(game)}\n\n{status.line(game)}")
   while input.read_line() is some(line) {
     match session.respond(edit game, line.utf8_lossy()) {
-      :answer(text) | :refusal(text) => Console.print("{text}\n\n{screens.status(game)}")
-      :silence => Console.print(screens.status(game))
+      :answer(text) | :refusal(text) => Console.print("{text}\n\n{status.line(game)}")
+      :silence => Console.print(status.line(game))
       :goodbye => break
     }
   }
 
-  Console.print(screens.farewell(game))
+  Console.print(status.farewell(game))
 }
 
 fn main() -> u8 {

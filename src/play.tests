@@ -9,7 +9,7 @@ import ./helpers/random_play { play_years, random_game }
 import ./loft { true_genome }
 import ./names { name }
 import ./records { Id, Record }
-import ./screens
+import ./screens/status
 import ./session { respond }
 import ./studbook { must_have_clean_strand }
 
@@ -30,8 +30,8 @@ test "no reply, record or price depends on a gene that the player hasn't seen" (
 
     game = turn.after
     expect game.loft.records == twin.loft.records and game.loft.perches == twin.loft.perches
-    expect screens.status(game) == screens.status(twin)
-    expect screens.farewell(game) == screens.farewell(twin)
+    expect status.line(game) == status.line(twin)
+    expect status.farewell(game) == status.farewell(twin)
   })
 }
 

@@ -8,8 +8,8 @@ import ./helpers/random_play { Turn, play_years, random_game }
 import ./loft { true_genome }
 import ./names
 import ./records { Id, Parents }
-import ./screens
 import ./screens/phrases { appearance, coins }
+import ./screens/status
 import ./session { respond }
 import ./show
 
@@ -184,7 +184,7 @@ test "only a champion is hailed as one, and the farewell names the first" {
     _ = respond(edit game, "sell {bird}")
   }
 
-  expect screens.farewell(game) == "You close the loft. Your first champion was Edith, in year 1."
+  expect status.farewell(game) == "You close the loft. Your first champion was Edith, in year 1."
 }
 
 test "a sale of any size fits the screen, and names its birds whenever they'd fit" (seed: u32) {

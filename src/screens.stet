@@ -1,14 +1,12 @@
 // What the game says. It can read the records, but no bird's genome.
-import printf
 import unicode
-import ./commands { Mistake, Verb }
 import ./game { Entry, Game, Results, asking_price }
 import ./genes { Gene, Genome, neighbor }
-import ./loft { Loft, Pair, look_alike, max_brood, perch_count }
+import ./loft { Loft, Pair, look_alike }
 import ./names
-import ./records { Id, Record, Sex, explains }
+import ./records { Id, Record, explains }
 import ./screens/chart { deduced_row }
-import ./screens/phrases { appearance, coins, couple, empty_loft, has_copies, name_list }
+import ./screens/phrases { appearance, coins, couple, empty_loft, name_list }
 import ./screens/portrait
 import ./show
 import ./studbook { deduce, must_have_clean_strand, is_clean }
@@ -19,36 +17,6 @@ pub proof fn charts_use_only_observations(one: Game, other: Game, earlier: [Reco
 
   claim perches(one) == perches(other)
   claim studbook_news(earlier, one.loft) == studbook_news(earlier, other.loft)
-}
-
-pub fn help() -> Text { Verb.all.map(help_entry).join("\n") }
-
-const usage_width = 24
-
-fn help_entry(verb: Verb) -> Text {
-  if verb.usage.size < usage_width { return "  {verb.usage.pad_end(usage_width)}{verb.purpose}" }
-  "  {verb.usage}\n  {" ".repeat(usage_width)}{verb.purpose}"
-}
-
-// Follows every reply, in place of a prompt.
-pub fn status(game: Game) -> Text {
-  missing = game.loft.missing_perches()
-  next = if game.season is :autumn {
-    "show"
-  } else if game.loft.pairs.is_empty() {
-    if can_breed(game.loft) { "pair" } else { "market, or hatch" }
-  } else if missing > 0 {
-    "sell {missing}"
-  } else {
-    "hatch {game.loft.expected_chicks()}"
-  }
-
-  "[year {game.year}, {game.season.name} | {game.loft.perches.size} of {perch_count} perches"
-    + " | {coins(game.coins)} | next: {next}]"
-}
-
-fn can_breed(loft: Loft) -> Bool {
-  Sex.all.all(sex => loft.perches.any(id => loft.records[id].sex == sex))
 }
 
 // Points out a line that has lost a feather, or seems to be stuck with a flaw.
@@ -198,47 +166,4 @@ pub fn sold(records: [Record], birds: [Id], earned: Int) -> Text {
   in_full = "You sell {name_list(records, birds)} for {coins(earned)}."
   if in_full.size <= screen_width { return in_full }
   "You sell {birds.size} birds for {coins(earned)}."
-}
-
-pub fn farewell(game: Game) -> Text {
-  champion =
-    game.first_champion else return "You close the loft in year {game.year}, with no champion yet."
-  name = names.name(game.loft.records, champion.bird)
-  "You close the loft. Your first champion was {name}, in year {champion.year}."
-}
-
-pub fn mistake(mistake: Mistake) -> Text {
-  match mistake {
-    :unknown_verb(word) => "There's no command {quoted(word)}. Type help for the list."
-    :usage(verb) => "Type it like this: {verb.usage}"
-    :unknown_bird(name) => "No bird is called {quoted(name)}."
-    :unknown_gene(word) => "There's no gene {quoted(word)}. Type genes for the map."
-    :bad_brood => "A pair can raise from 1 to {max_brood} chicks."
-  }
-}
-
-fn quoted(typed: Str) -> Text { "\"{printf.replace_control_chars(typed)}\"" }
-
-pub fn loft_refusal(records: [Record], refusal: loft.Refusal) -> Text {
-  match refusal {
-    :sold(id) => "{names.name(records, id)} has been sold."
-    :same_sex(:cock) => "A pair needs a hen as well as a cock."
-    :same_sex(:hen) => "A pair needs a cock as well as a hen."
-    :paired(id) => "{names.name(records, id)} is paired. You can unpair first."
-    :not_paired(id) => "{names.name(records, id)} isn't paired."
-    :overbooked =>
-      "The pairs and their chicks would need more than {perch_count} perches. Try fewer chicks."
-    :no_room(missing) => "There's no room. Sell {missing.with_noun("bird", "birds")} first."
-  }
-}
-
-pub fn game_refusal(current: Game, refusal: game.Refusal) -> Text {
-  match refusal {
-    :wait_for(:spring) => "That has to wait for spring. The show comes first."
-    :wait_for(:autumn) => "The show is in autumn, after you hatch this year's chicks."
-    :not_for_sale => "That bird isn't for sale. Type market for the list."
-    :too_dear(price) => "That costs {coins(price)}, and you have {current.coins}."
-    :already_known(id, gene, copies) =>
-      "No need: the studbook says that {has_copies(current.loft.records, id, gene, copies)}."
-  }
 }

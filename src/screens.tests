@@ -19,11 +19,3 @@ test "the player is warned of a lost feather and of a fixed flaw" {
 test "a market bird that shows many genes still fits on one line" {
   expect market(Game.new(2828134149)).lines().all(line => line.size <= 80)
 }
-
-test "help gives a long usage its own line" {
-  expect help().contains("""
-      odds [NAME]             estimate what one bird carries, or the whole loft
-      forecast NAME [NAME [CHICKS]]
-                              estimate a pair's chicks, or compare a bird's mates
-    """)
-}

@@ -10,6 +10,7 @@ import ./screens/book
 import ./screens/estimates
 import ./screens/guide
 import ./screens/phrases
+import ./screens/refusals
 import ./typed { has_name_at, has_verb, orders_pair, orders_sale, orders_test, words_of }
 
 pub type Reply = answer(Text) | refusal(Text) | silence | goodbye
@@ -94,9 +95,9 @@ pub fn respond(edit current: Game, line: Str) -> Reply uses nothing {
     carry_out(edit next, command) else return :goodbye
   } catch e {
     return :refusal(match e {
-      Mistake(mistake) => screens.mistake(mistake)
-      loft.Refusal(refusal) => screens.loft_refusal(current.loft.records, refusal)
-      game.Refusal(refusal) => screens.game_refusal(current, refusal)
+      Mistake(mistake) => refusals.of_mistake(mistake)
+      loft.Refusal(refusal) => refusals.of_loft(current.loft.records, refusal)
+      game.Refusal(refusal) => refusals.of_game(current, refusal)
     })
   }
 
@@ -196,7 +197,7 @@ fn carry_out(edit game: Game, command: Command) -> Text? {
       screens.bought(game.loft.records, id)
     }
     :genes => guide.gene_map()
-    :help => screens.help()
+    :help => guide.help()
     :quit => none
   }
 }

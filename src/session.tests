@@ -3,6 +3,7 @@ import ./commands { Verb }
 import ./helpers/games { after }
 import ./helpers/lofts { first_autumn }
 import ./helpers/random_play { random_line }
+import ./screens/status
 
 // Every game starts with the cocks Alfie, Cedric and Edgar, and the hens Bess, Dot and Flora.
 test "each refusal says what's wrong" {
@@ -46,10 +47,10 @@ test "a sale gives a count in place of the names just when they'd pass 80 column
 
 test "the status line says how many birds have to go" {
   var current = after(Game.new(1), ["pair Alfie Bess", "pair Cedric Dot"])
-  expect screens.status(current) == "[year 1, spring | 6 of 12 perches | 25 coins | next: sell 2]"
+  expect status.line(current) == "[year 1, spring | 6 of 12 perches | 25 coins | next: sell 2]"
   expect respond(edit current, "hatch") == :refusal("There's no room. Sell 2 birds first.")
   expect respond(edit current, "sell Edgar Flora") is :answer(_)
-  expect screens.status(current).ends_with("next: hatch 8]")
+  expect status.line(current).ends_with("next: hatch 8]")
 }
 
 test "the lab charges only for news, and only if the player can pay" {
@@ -92,6 +93,6 @@ test "a lab result charts the birds that it tells on" {
 }
 
 test "a loft with no hen is pointed to the market" {
-  expect screens.status(after(Game.new(1), ["sell Bess Dot Flora"]))
+  expect status.line(after(Game.new(1), ["sell Bess Dot Flora"]))
     .ends_with("next: market, or hatch]")
 }

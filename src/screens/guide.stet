@@ -1,4 +1,5 @@
-// The pages that teach the game.
+// The pages that teach the game: the introduction, `genes` and `help`.
+import ../commands { Verb }
 import ../genes { Dominance, Gene }
 import ../loft { perch_count }
 import ../show { champion_score, plain_score, points }
@@ -58,4 +59,13 @@ pub fn gene_map() -> Text {
     A plain bird scores {plain_score}. A champion needs {champion_score}: all three feathers, and no flaw
     that shows. The judge can't see a hidden one.
     """
+}
+
+pub fn help() -> Text { Verb.all.map(help_entry).join("\n") }
+
+const usage_width = 24
+
+fn help_entry(verb: Verb) -> Text {
+  if verb.usage.size < usage_width { return "  {verb.usage.pad_end(usage_width)}{verb.purpose}" }
+  "  {verb.usage}\n  {" ".repeat(usage_width)}{verb.purpose}"
 }
