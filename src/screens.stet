@@ -1,15 +1,13 @@
 // What the game says. It can read the records, but no bird's genome.
-import unicode
-import ./game { Entry, Game, Results, asking_price }
-import ./genes { Gene, Genome, neighbor }
+import ./game { Entry, Game, Results }
+import ./genes { Gene, Genome }
 import ./loft { Loft, Pair, look_alike }
 import ./names
 import ./records { Id, Record, explains }
 import ./screens/chart { deduced_row }
-import ./screens/phrases { appearance, coins, couple, empty_loft, name_list }
+import ./screens/phrases { coins, couple, empty_loft }
 import ./screens/portrait
-import ./show
-import ./studbook { deduce, must_have_clean_strand, is_clean }
+import ./studbook { deduce }
 
 // Neither the loft's chart nor the news after a lab test depends on a hidden gene.
 pub proof fn charts_use_only_observations(one: Game, other: Game, earlier: [Record]) {
@@ -62,43 +60,6 @@ pub fn studbook_news(earlier: [Record], loft: Loft) -> Text {
   }
 }
 
-pub fn hatched(records: [Record], chicks: [Id]) -> Text {
-  if chicks.is_empty() { return "No birds were paired, so the summer passes quietly." }
-  var lines: List<Text> = ["The eggs hatch, and by summer's end the chicks are in full feather."]
-  for nest in chicks.chunks_by(id => records[id].parents) {
-    parents = records[nest[0]].parents else panic("a chick has parents")
-    lines.push("  {couple(records, parents)} raised {name_list(records, nest)}.")
-  }
-
-  lines.push("\n" + chart.draw(records, chicks))
-  for id in chicks {
-    for feather in Gene.all {
-      if is_breakthrough(records, id, feather) and neighbor(feather) is some(flaw) {
-        name = names.name(records, id)
-        lines.push(
-          "A lucky crossover shows up! {name} has a strand with {feather.name} but not {flaw.name}."
-        )
-      }
-    }
-  }
-
-  lines.join("\n")
-}
-
-// Ordinary stock has no clean strand, so there was a crossover in this chick or in an ancestor.
-fn is_breakthrough(records: [Record], id: Id, feather: Gene) -> Bool {
-  require id < records.size
-
-  claim every truth: List<Genome> {
-    if explains(truth, records) and result { is_clean(truth[id], feather) }
-  }
-
-  parents = records[id].parents else return false
-  must_have_clean_strand(records, id, feather)
-    and not must_have_clean_strand(records, parents.sire, feather)
-    and not must_have_clean_strand(records, parents.dam, feather)
-}
-
 pub fn results(game: Game, results: Results) -> Text {
   var standings = results.rivals.map(showing => (showing.score, "{showing.rival.title}'s bird"))
   var verdict = "You had no bird to enter."
@@ -135,35 +96,4 @@ fn celebration(game: Game, entry: Entry) -> Text {
     *** {name} is SHOW CHAMPION, and wins {coins(entry.award.prize)}! ***
     {challenge}
     """
-}
-
-pub fn market(game: Game) -> Text {
-  if game.market.all(lot => lot is none) { return "The dealer is sold out until next spring." }
-  var rows: List<List<Text>> = [["Lot", "Sex", "Coins", "Pts", "Looks"]]
-  for at, lot in game.market {
-    bird = lot else continue
-    looks = bird.looks()
-    rows.push([
-      "{at + 1}",
-      bird.sex.name,
-      "{asking_price(looks)}",
-      "{show.score(looks)}",
-      appearance(looks),
-    ])
-  }
-
-  "The dealer has these ordinary birds:\n{unicode.format_table(rows, []).trim_end()}"
-}
-
-pub fn bought(records: [Record], id: Id) -> Text {
-  price = coins(asking_price(records[id].looks))
-  "You pay {price}, and name the bird {names.name(records, id)}.\n{chart.draw(records, [id])}"
-}
-
-const screen_width = 80
-
-pub fn sold(records: [Record], birds: [Id], earned: Int) -> Text {
-  in_full = "You sell {name_list(records, birds)} for {coins(earned)}."
-  if in_full.size <= screen_width { return in_full }
-  "You sell {birds.size} birds for {coins(earned)}."
 }

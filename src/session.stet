@@ -9,6 +9,8 @@ import ./screens
 import ./screens/book
 import ./screens/estimates
 import ./screens/guide
+import ./screens/hatching
+import ./screens/market
 import ./screens/phrases
 import ./screens/refusals
 import ./typed { has_name_at, has_verb, orders_pair, orders_sale, orders_test, words_of }
@@ -168,11 +170,11 @@ fn carry_out(edit game: Game, command: Command) -> Text? {
     :sell(ids) => {
       var earned = 0
       for id in ids { earned += game.sell(id) }
-      screens.sold(game.loft.records, ids, earned)
+      market.sold(game.loft.records, ids, earned)
     }
     :hatch => {
       chicks = game.hatch()
-      screens.hatched(game.loft.records, chicks)
+      hatching.hatched(game.loft.records, chicks)
     }
     :show => {
       results = game.hold_show()
@@ -191,10 +193,10 @@ fn carry_out(edit game: Game, command: Command) -> Text? {
       finding = phrases.has_copies(game.loft.records, id, gene, copies)
       "The lab finds that {finding}.{screens.studbook_news(before, game.loft)}"
     }
-    :market => screens.market(game)
+    :market => market.lots(game)
     :buy(lot) => {
       id = game.buy(lot)
-      screens.bought(game.loft.records, id)
+      market.bought(game.loft.records, id)
     }
     :genes => guide.gene_map()
     :help => guide.help()
