@@ -2,8 +2,8 @@
 import cli
 import io
 import ./game { Game }
-import ./screens
 import ./screens/guide
+import ./screens/perches
 import ./screens/status
 import ./session
 
@@ -16,8 +16,8 @@ Options is cli.Cli { seed as "--seed NUMBER" }
 
 fn play(seed: Int) {
   var game = Game.new(seed), input = io.stdin()
-  Console.print("THE FANCY PIGEON LOFT (game {seed})\n\n{guide.introduction}\n")
-  Console.print("{screens.perches(game)}\n\n{status.line(game)}")
+  Console.print("{guide.title(seed)}\n\n{guide.introduction}\n")
+  Console.print("{perches.overview(game.loft)}\n\n{status.line(game)}")
   while input.read_line() is some(line) {
     match session.respond(edit game, line.utf8_lossy()) {
       :answer(text) | :refusal(text) => Console.print("{text}\n\n{status.line(game)}")

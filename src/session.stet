@@ -1,18 +1,19 @@
-// Answers one line of the player's at a time.
+// Answers one line of the player's at a time. The words of every reply are in screens/.
 import ./commands { Command, Mistake }
-import ./game { Game, pocket_money }
+import ./game { Game }
 import ./genes { Gene }
 import ./loft { are_broods_of, is_pair_of, pairs_without }
 import ./names { name }
 import ./records { keeps_ancestry, keeps_results, only_adds_birds, only_adds_result }
-import ./screens
 import ./screens/book
 import ./screens/estimates
 import ./screens/guide
 import ./screens/hatching
+import ./screens/lab
 import ./screens/market
-import ./screens/phrases
+import ./screens/perches
 import ./screens/refusals
+import ./screens/show_day
 import ./typed { has_name_at, has_verb, orders_pair, orders_sale, orders_test, words_of }
 
 pub type Reply = answer(Text) | refusal(Text) | silence | goodbye
@@ -158,14 +159,14 @@ fn carry_out(edit game: Game, command: Command) -> Text? {
   claim if command is not :test(_, _) { only_adds_birds(old game.loft.records, game.loft.records) }
 
   match command {
-    :loft => screens.perches(game)
+    :loft => perches.overview(game.loft)
     :pair(one, other, chicks) => {
       pair = game.pair(one, other, chicks)
-      screens.paired(game.loft.records, pair)
+      perches.paired(game.loft.records, pair)
     }
     :unpair(id) => {
       pair = game.unpair(id)
-      "{phrases.couple(game.loft.records, pair.parents)} are no longer paired."
+      perches.unpaired(game.loft.records, pair)
     }
     :sell(ids) => {
       var earned = 0
@@ -178,7 +179,7 @@ fn carry_out(edit game: Game, command: Command) -> Text? {
     }
     :show => {
       results = game.hold_show()
-      "{screens.results(game, results)}\n\nSpring comes round, with {phrases.coins(pocket_money)} of pocket money.\n{screens.perches(game)}"
+      show_day.report(game, results)
     }
     :index => book.index(game.loft)
     :page(id) => book.page(game.loft, id)
@@ -190,8 +191,7 @@ fn carry_out(edit game: Game, command: Command) -> Text? {
     :test(id, gene) => {
       before = copy game.loft.records
       copies = game.lab_test(id, gene)
-      finding = phrases.has_copies(game.loft.records, id, gene, copies)
-      "The lab finds that {finding}.{screens.studbook_news(before, game.loft)}"
+      lab.report(before, game.loft, id, gene, copies)
     }
     :market => market.lots(game)
     :buy(lot) => {

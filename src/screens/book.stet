@@ -1,4 +1,4 @@
-// The studbook's pages: one for each bird, perched or sold, and an index of them all.
+// The replies to `book`: a page for each bird, perched or sold, and an index of them all.
 import unicode
 import ../genes { Gene, neighbor }
 import ../loft { Loft, look_alike }

@@ -1,4 +1,4 @@
-// Puts odds and forecasts into words.
+// The replies to `odds` and `forecast`.
 import unicode
 import ../forecast { Outcome, at_least_one, each_chick }
 import ../genes { Gene }

@@ -4,6 +4,8 @@ import ../genes { Dominance, Gene }
 import ../loft { perch_count }
 import ../show { champion_score, plain_score, points }
 
+pub fn title(seed: Int) -> Text { "THE FANCY PIGEON LOFT (game {seed})" }
+
 pub const introduction = """
   You have {perch_count} perches, six ordinary pigeons and a dream: a show champion,
   with lace wings, muffs on its feet and a crest on its head.

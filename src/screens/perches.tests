@@ -1,4 +1,4 @@
-import ./helpers/birds { stock }
+import ../helpers/birds { stock }
 
 test "the player is warned of a lost feather and of a fixed flaw" {
   records = [stock([:lace, :squint]), stock([])]
