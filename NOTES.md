@@ -28,26 +28,24 @@ There are none.
   also knows what the introduction says: in ordinary stock, which is the first six birds and the
   market's, a feather and its flaw are always on the same strand.
 - The first birds are three cocks and three hens. Each fancy gene is on a third of their strands,
-  and on three of the eight strands in each year's market, so no gene is ever lost for good. The
-  studbook and the odds don't count those cards, since a player is never told of them.
+  and on three of the eight strands in each year's market, so no gene is ever lost for good. Like
+  the odds, the studbook doesn't count those cards.
 - No gene is sex-linked.
 - Names are never reused, and may be typed in any case. After 78 birds they gain a number.
 
 ### The year
 - The player can't lose. Birds don't age, and the years have no limit.
-- A pair is a cock and a hen, however closely related, and lasts one spring. It can be asked for 1 to
-  6 chicks, and raises 4 if no number was given. They can breed next year.
+- A pair is a cock and a hen, however closely related, and lasts one spring. Its chicks can breed
+  next year.
 - A pair is refused if the paired birds and their chicks alone would need more than twelve perches.
 - A paired bird can't be sold. A sale of several birds is refused whole if any one is refused.
-- A sale's reply names the birds, unless the line would then pass 80 columns. Then it counts them.
-  No other list of names is shortened.
 - Selling, buying and lab tests are allowed in either season. Hatching with no pairs skips a summer.
 - The show takes the best-looking bird, or the youngest of several, and it wins a tie with a rival.
   Rivals improve over the years, but never breed a champion. Play goes on after the player does.
 - The player starts with 25 coins, and gets 4 each spring. Prizes are 25 for a champion, and 10, 6
   and 3 for places. A bird sells for 1 coin, and 1 more for each 25 points. The market asks 10 more.
-- A lab test costs 12 coins, and counts a perched bird's copies of one gene, without saying which
-  strand they're on. It's refused, at no cost, if the studbook already knows the count.
+- The lab tests only a perched bird, and doesn't say which strand a copy is on. A test is refused, at
+  no cost, if the studbook already knows the count.
 - The end of the input ends the game, as `quit` does.
 
 ### The rule for the odds
@@ -72,17 +70,13 @@ mates but the one in the pair at hand, and scaled to total one.
 In a forecast, the whole brood comes from the same parents' strands, whichever those are.
 
 ### Printing the odds
-- `odds` and `forecast` are free, and work in either season. `odds` takes any bird, sold or not.
-  `forecast` refuses what `pair` does, in the same words, but ignores the season, pairs and room.
-- `odds NAME` and `forecast` print a chance as the nearest whole percent, with a half going up. It's
-  `never` or `sure` only if it's exactly none or all, and anything else that would round to 0% or
-  100% is `<1%` or `>99%`.
+- `odds NAME` takes a sold bird too. `forecast` refuses what `pair` does, in the same words, but
+  ignores the season, pairs and room.
+- `odds NAME` and `forecast` round a chance to a whole percent, and the chart of odds rounds it just
+  once, to tens. A half goes up, and so may a chance that's short of a half by less than a millionth
+  of a percent.
 - A count is `never` just when the bird's page rules it out, and its clean strand is `sure` just when
   it has the star.
-- `odds` with no name prints the loft's chart under a title, with its legend but no hints or pairs.
-  Each gene that doesn't show has the chance of at least one copy. With no birds, it says only that
-  the loft is empty.
-- That chart rounds just once, to the nearest ten percent, with a half going up. It has `-` or `must`
-  only for exactly none or all, and anything else that would round to 0% or 100% is `<5%` or `>90%`.
+- The chart of odds has none of the hints or pairs that `loft` prints. With no birds, it says only
+  that the loft is empty.
 - In every chart, each column is as wide as its widest cell.
-- A chance that's short of a half by less than a millionth of a percent may be rounded as that half.

@@ -36,6 +36,7 @@ test "the README's first year plays as it says, and blank or refused lines don't
     lines = run_command("--seed 3", input: moves).stdout.lines().map(line => "{line}")
     expect lines.has("Gus    cock  51 | SHOWS SHOWS  must | -     -      ?     | SHOWS  SHOWS")
     expect lines.has("Hugo   cock  63 | SHOWS SHOWS  must | -     -      ?     | SHOWS* must")
+    expect lines.has("Hugo comes first, and wins 10 coins.")
     expect lines.has("Sire: Alfie, of ordinary stock")
     expect lines.any(line => line.starts_with("[year 2, spring | 11 of 12 perches"))
   })
